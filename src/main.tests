@@ -1,0 +1,70 @@
+// These tests run the real main on a simulated network and clock.
+import tasks
+import server/scenarios { checkpoint, kill, send_sigterm, start, write_bytes }
+
+with scenarios
+
+fn with_server(scenario: fn()) {
+  scenarios.run(main, settings: ["--listen", "127.0.0.1:8090", "--run", "t"], scenario)
+}
+
+// Sends a request on the named connection, which stays open, and returns the reply.
+fn send(connection: Str, request: Str) -> Text {
+  write_bytes(connection, "{request}\n", 10s).bytes().utf8_lossy().trim_end()
+}
+
+test "callers share the yard, and a refusal leaves the connection open" {
+  with_server(() => {
+    expect send("a", "LOCO taurus 2000 60000\r\nTRAIN t-9\nFIND taurus")
+      == "OK t-1\nERR stale\nOK t-1"
+    expect send("b", "TRAINS") == "OK 1\nt-1 taurus"
+  })
+}
+
+test "a line that isn't a request closes the connection, and the lines after it aren't run" {
+  with_server(() => {
+    long_line = "TRAINS".pad_end(1_025)
+    for (line, refusal) in [("HELLO", "unknown"), (long_line[..], "too_long")] {
+      reply = write_bytes(refusal, "{line}\nLOCO taurus 2000 60000\n", 1s)
+      expect reply.bytes() == "ERR {refusal}\n"
+      expect reply.is_closed()
+    }
+
+    expect send("crew", "TRAINS") == "OK 0"
+  })
+}
+
+test "an id from before a restart is refused" {
+  scenarios.run(main, settings: ["--listen", "127.0.0.1:8090"], () => {
+    earlier = send("before", "LOCO taurus 2000 60000").trim_prefix("OK ")
+    kill()
+    start([])
+    later = send("after", "LOCO taurus 2000 60000").trim_prefix("OK ")
+    expect send("after", "REMOVE {earlier}") == "ERR stale"
+    expect send("after", "REMOVE {later}") == "OK"
+  })
+}
+
+test "a shutdown doesn't wait for an idle caller" {
+  with_server(() => {
+    expect send("crew", "TRAINS") == "OK 0"
+    since = checkpoint()
+    send_sigterm()
+    expect since.exit_codes() == [0]
+    expect checkpoint().at - since.at < 1000
+  })
+}
+
+// ## Callers that act at the same time
+
+// Sends each request on a connection of its own, all at once, and returns the replies in order.
+fn race(requests: [Str]) -> List<Text> {
+  simulate(only: [], () => tasks.map_index(requests.size, i => send("racer-{i}", requests[i])))
+}
+
+test "only one of several callers gets a name" {
+  with_server(() => {
+    replies = race(["LOCO taurus 2000 1", "LOCO taurus 2000 2", "LOCO taurus 2000 3"])
+    expect replies.sorted() == ["ERR name_taken", "ERR name_taken", "OK t-1"]
+  })
+}

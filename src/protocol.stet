@@ -1,0 +1,45 @@
+// Parses a line into a request. README.md lists them.
+import ./formation { Formation }
+import ./refusal { Refusal }
+import ./vehicle { Centimeters, Coach, Destination, Kind, Name, WattHours, Watts }
+
+pub type Request = query(Query) | command(Command)
+
+pub type Query = trains | find(Name) | train(Formation)
+
+pub type Command = add(name: Name, length: Centimeters, kind: Kind) | remove(Formation)
+
+pub fn parse(line: [u8]) -> Request {
+  text = line.utf8() else fail Refusal.unknown
+  match text.words().list()[..] {
+    ["LOCO", name, length, supply] =>
+      :command(:add(parse_name(name), parse_length(length), :locomotive(parse_watts(supply))))
+    ["COACH", name, length, destination, heater, capacity] => {
+      coach = Coach {
+        destination: valid(Destination.of(destination)),
+        heater: parse_watts(heater),
+        capacity: valid(WattHours.of(parse_number(capacity))),
+      }
+
+      :command(:add(parse_name(name), parse_length(length), :coach(coach)))
+    }
+    ["REMOVE", id] => :command(:remove(parse_id(id)))
+    ["TRAINS"] => :query(:trains)
+    ["FIND", name] => :query(:find(parse_name(name)))
+    ["TRAIN", id] => :query(:train(parse_id(id)))
+    [word, ..] if is_verb(word) => fail Refusal.arguments
+    else => fail Refusal.unknown
+  }
+}
+
+fn is_verb(word: Str) -> Bool {
+  word is "LOCO" | "COACH" | "REMOVE" | "TRAINS" | "FIND" | "TRAIN"
+}
+
+fn valid<T>(take parsed: T?) -> T { parsed else fail Refusal.bad_value }
+
+fn parse_number(word: Str) -> Int { valid(word.to_int()) }
+fn parse_id(word: Str) -> Formation { valid(Formation.read(word)) }
+fn parse_name(word: Str) -> Name { valid(Name.of(word)) }
+fn parse_length(word: Str) -> Centimeters { valid(Centimeters.of(parse_number(word))) }
+fn parse_watts(word: Str) -> Watts { valid(Watts.of(parse_number(word))) }

@@ -1,0 +1,53 @@
+// The requests that only read the yard.
+import ./protocol { Query }
+import ./refusal { Refusal }
+import ./train { Train }
+import ./vehicle { Vehicle }
+import ./yard { Yard }
+
+// Returns the reply.
+pub fn run(yard: Yard, query: Query) -> Text {
+  match query {
+    :trains => list_trains(yard)
+    :find(name) => "OK {yard.formation_with(name) else fail Refusal.no_such_vehicle}"
+    :train(id) => list_vehicles(yard.train(id))
+  }
+}
+
+// A listing's first line has the number of rows, and then any facts about the whole.
+fn listing(rows: [Text], facts: [Text] = []) -> Text {
+  var reply = "OK {rows.size}"
+  for fact in facts { reply.add(" {fact}") }
+  for row in rows { reply.add("\n{row}") }
+
+  reply
+}
+
+// Returns a row for each vehicle that `describe` has something to say about. It's given the
+// vehicle's index, and the row begins with its position and name.
+fn vehicle_rows(train: Train, describe: fn(Int, Vehicle) -> Text?) -> List<Text> {
+  var rows = List<Text>()
+  for index, vehicle in train.vehicles {
+    if describe(index, vehicle) is some(facts) { rows.push("{index + 1} {vehicle.name} {facts}") }
+  }
+
+  rows
+}
+
+fn list_trains(yard: Yard) -> Text {
+  ids = yard.trains.keys().sorted_by(id => id.serial)
+  listing(ids.map(id => "{id} {yard.trains[id].vehicles.map(each => each.name).join(" ")}"))
+}
+
+fn list_vehicles(train: Train) -> Text {
+  rows = vehicle_rows(train, (_, vehicle) => {
+    kind = match vehicle.kind {
+      :locomotive(_) => "loco"
+      :coach(_) => "coach"
+    }
+
+    "kind={kind} facing={vehicle.facing.name} length={vehicle.length}"
+  })
+
+  listing(rows, ["length={train.length()}"])
+}

@@ -1,0 +1,51 @@
+// Handles one connection: it reads each line, carries it out and sends the reply.
+import net
+import shared_state { SharedState }
+import server/listener
+import ./commands
+import ./protocol
+import ./reports
+import ./yard { Yard }
+
+const max_line_size = 1_024
+
+pub shared port SharedYard = SharedState<Yard>
+
+pub const options: listener.Options = listener.Options {
+  idle_timeout: 10m,  // A developer may be typing by hand.
+  shutdown_timeout: 4s,
+  files_per_connection: 0,
+  memory_per_connection: 512 << 10,  // This covers a listing of a full yard.
+}
+
+pub fn handle_connection(edit connection: listener.Connection) {
+  loop {
+    connection.mark_idle()  // A shutdown doesn't wait for a connection that is between requests.
+    line = connection.read_line(max_line_size)
+    reply = respond(line) catch refusal {
+      // The caller may be speaking another protocol, so its later lines mustn't run as commands.
+      if refusal is :unknown { return connection.send("ERR unknown\n") }
+      "ERR {refusal.name}"
+    }
+
+    connection.send("{reply}\n")
+  }
+}
+
+// Each request is a single read or change, so no other caller can act between its checks and its
+// edits.
+fn respond(line: [u8]) -> Text {
+  match protocol.parse(line) {
+    :query(query) => shared_state.read(SharedYard, yard => reports.run(yard, query))
+    :command(command) =>
+      shared_state.change(SharedYard, (yard, _) => commands.run(edit yard, command))
+  }
+}
+
+pub fn send_goodbye(socket: net.Conn, reason: listener.EndReason) {
+  match reason {
+    :full => _ = Net.write(socket, "ERR busy\n")
+    :too_long => _ = Net.write(socket, "ERR too_long\n")
+    :draining | :idle | :stopped(_) | :closed | :aborted => {}
+  }
+}
