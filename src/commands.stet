@@ -11,5 +11,11 @@ pub fn run(edit yard: Yard, command: Command) -> Text {
       _ = yard.remove(id)
       "OK"
     }
+    :couple(id, end, other_id, other_end) => "OK {yard.couple(id, end, other_id, other_end)}"
+    :split(id, position) => {
+      (front, rear) = yard.split(id, position)
+      "OK {front} {rear}"
+    }
+    :reverse(id) => "OK {yard.reverse(id)}"
   }
 }

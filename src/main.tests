@@ -62,9 +62,30 @@ fn race(requests: [Str]) -> List<Text> {
   simulate(only: [], () => tasks.map_index(requests.size, i => send("racer-{i}", requests[i])))
 }
 
+// Makes t-3, a locomotive and a coach.
+fn set_up_train() {
+  expect send("crew", "LOCO taurus 2000 60000") == "OK t-1"
+  expect send("crew", "COACH sleeper 2600 Wien 30000 10000") == "OK t-2"
+  expect send("crew", "COUPLE t-1 rear t-2 front") == "OK t-3"
+}
+
 test "only one of several callers gets a name" {
   with_server(() => {
     replies = race(["LOCO taurus 2000 1", "LOCO taurus 2000 2", "LOCO taurus 2000 3"])
     expect replies.sorted() == ["ERR name_taken", "ERR name_taken", "OK t-1"]
+  })
+}
+
+test "only one of several callers gets to change a formation" {
+  with_server(() => {
+    set_up_train()
+    replies = race(["SPLIT t-3 1", "REVERSE t-3", "REMOVE t-3"])
+    trains = send("crew", "TRAINS")
+    expect (replies.join(", "), trains) is (
+      "OK t-4 t-5, ERR stale, ERR stale",
+      "OK 2\nt-4 taurus\nt-5 sleeper",
+    )
+      | ("ERR stale, OK t-4, ERR stale", "OK 1\nt-4 sleeper taurus")
+      | ("ERR stale, ERR stale, OK", "OK 0")
   })
 }

@@ -1,13 +1,19 @@
 // Parses a line into a request. README.md lists them.
 import ./formation { Formation }
 import ./refusal { Refusal }
+import ./train { End }
 import ./vehicle { Centimeters, Coach, Destination, Kind, Name, WattHours, Watts }
 
 pub type Request = query(Query) | command(Command)
 
 pub type Query = trains | find(Name) | train(Formation)
 
-pub type Command = add(name: Name, length: Centimeters, kind: Kind) | remove(Formation)
+pub type Command =
+  | add(name: Name, length: Centimeters, kind: Kind)
+  | remove(Formation)
+  | couple(id: Formation, end: End, other_id: Formation, other_end: End)
+  | split(id: Formation, position: Int)
+  | reverse(Formation)
 
 pub fn parse(line: [u8]) -> Request {
   text = line.utf8() else fail Refusal.unknown
@@ -24,6 +30,10 @@ pub fn parse(line: [u8]) -> Request {
       :command(:add(parse_name(name), parse_length(length), :coach(coach)))
     }
     ["REMOVE", id] => :command(:remove(parse_id(id)))
+    ["COUPLE", id, end, other_id, other_end] =>
+      :command(:couple(parse_id(id), parse_end(end), parse_id(other_id), parse_end(other_end)))
+    ["SPLIT", id, position] => :command(:split(parse_id(id), parse_number(position)))
+    ["REVERSE", id] => :command(:reverse(parse_id(id)))
     ["TRAINS"] => :query(:trains)
     ["FIND", name] => :query(:find(parse_name(name)))
     ["TRAIN", id] => :query(:train(parse_id(id)))
@@ -33,7 +43,7 @@ pub fn parse(line: [u8]) -> Request {
 }
 
 fn is_verb(word: Str) -> Bool {
-  word is "LOCO" | "COACH" | "REMOVE" | "TRAINS" | "FIND" | "TRAIN"
+  word is "LOCO" | "COACH" | "REMOVE" | "TRAINS" | "FIND" | "TRAIN" | "COUPLE" | "SPLIT" | "REVERSE"
 }
 
 fn valid<T>(take parsed: T?) -> T { parsed else fail Refusal.bad_value }
@@ -43,3 +53,4 @@ fn parse_id(word: Str) -> Formation { valid(Formation.read(word)) }
 fn parse_name(word: Str) -> Name { valid(Name.of(word)) }
 fn parse_length(word: Str) -> Centimeters { valid(Centimeters.of(parse_number(word))) }
 fn parse_watts(word: Str) -> Watts { valid(Watts.of(parse_number(word))) }
+fn parse_end(word: Str) -> End { valid(End.from_name(word)) }

@@ -50,7 +50,84 @@ test "a malformed request is told what's wrong" {
     ("COACH sleeper 2600 Wi\u{2028}en 1 1", "bad_value"),
     ("COACH sleeper 2600 Wi\u{a0}en 1 1", "bad_value"),
     ("TRAIN 1", "bad_value"),
+    ("COUPLE t-1 middle t-2 front", "bad_value"),
   ] {
     expect (line, ask(line)) == (line, "ERR {refusal}")
+  }
+}
+
+// ## Formations
+
+// Makes t-7, which is 98 m long: a locomotive and three coaches, of which the couchette faces
+// backward.
+fn set_up_night_train() {
+  set_up([
+    "LOCO taurus 2000 60000",
+    "COACH sleeper 2600 Zürich 30000 10000",
+    "COACH couchette 2600 Venezia 20000 10000",
+    "COACH seats 2600 Zürich 25000 10000",
+    "COUPLE t-1 rear t-2 front",
+    "COUPLE t-5 rear t-3 rear",
+    "COUPLE t-6 rear t-4 front",
+  ])
+}
+
+// Lists a train's vehicles, each with an arrow toward its own front, as in "<taurus couchette>".
+fn sketch(id: Str) -> Text {
+  vehicles = ask_lines("TRAIN {id}")[1..].map(row => {
+    name = row.words().list()[1]
+    if row.contains("facing=forward") { "<{name}" } else { "{name}>" }
+  })
+
+  vehicles.join(" ")
+}
+
+test "vehicles are numbered from the leading end, and again when it changes" {
+  set_up_night_train()
+  expect sketch("t-7") == "<taurus <sleeper couchette> <seats"
+  expect ask("REVERSE t-7") == "OK t-8"
+  expect ask_lines("TRAIN t-8")[1..] == [
+    "1 seats kind=coach facing=backward length=2600",
+    "2 couchette kind=coach facing=forward length=2600",
+    "3 sleeper kind=coach facing=backward length=2600",
+    "4 taurus kind=loco facing=backward length=2000",
+  ]
+}
+
+test "any end of a train couples to any end of another" {
+  set_up_night_train()
+  expect ask("SPLIT t-7 2") == "OK t-8 t-9"
+  expect sketch("t-8") == "<taurus <sleeper"
+  expect sketch("t-9") == "couchette> <seats"
+
+  (ends, expected) = each(
+    ("t-8 rear t-9 front", "<taurus <sleeper couchette> <seats"),
+    ("t-8 rear t-9 rear", "<taurus <sleeper seats> <couchette"),
+    ("t-8 front t-9 rear", "couchette> <seats <taurus <sleeper"),
+    ("t-8 front t-9 front", "seats> <couchette <taurus <sleeper"),
+  )
+  expect ask("COUPLE {ends}") == "OK t-10"
+  expect sketch("t-10") == expected
+  expect ask("FIND couchette") == "OK t-10"
+}
+
+test "a refused coupling or split changes nothing" {
+  set_up_night_train()
+  expect ask("COUPLE t-7 front t-7 rear") == "ERR same_train"
+  expect ask("COUPLE t-7 rear t-6 front") == "ERR stale"
+  expect ask("SPLIT t-7 {each(-1, 0, 4, 5)}") == "ERR no_such_position"
+  expect ask_lines("TRAINS") == ["OK 1", "t-7 taurus sleeper couchette seats"]
+}
+
+test "an earlier formation stays stale, even when the train is put back as it was" {
+  set_up_night_train()
+  set_up(each(["REVERSE t-7", "REVERSE t-8"], ["SPLIT t-7 2", "COUPLE t-8 rear t-9 front"]))
+  for line in [
+    "TRAIN t-7",
+    "REMOVE t-7",
+    "SPLIT t-7 1",
+    "REVERSE t-7",
+  ] {
+    expect (line, ask(line)) == (line, "ERR stale")
   }
 }

@@ -23,3 +23,8 @@ pub type Facing = forward | backward
 pub data Coach { destination: Destination, heater: Watts, capacity: WattHours }
 pub type Kind = locomotive(supply: Watts) | coach(Coach)
 pub data Vehicle { name: Name, length: Centimeters, kind: Kind, facing: Facing = :forward }
+
+// Returns the same vehicle, as it's seen from its train's other end.
+pub fn Vehicle.turned(self) -> Vehicle {
+  Vehicle { ..self, facing: if @facing is :forward { :backward } else { :forward } }
+}
