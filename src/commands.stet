@@ -17,5 +17,9 @@ pub fn run(edit yard: Yard, command: Command) -> Text {
       "OK {front} {rear}"
     }
     :reverse(id) => "OK {yard.reverse(id)}"
+    :control(id, control) => {
+      yard.apply(id, control)
+      "OK"
+    }
   }
 }

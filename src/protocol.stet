@@ -1,8 +1,12 @@
 // Parses a line into a request. README.md lists them.
 import ./formation { Formation }
+import ./platform { Platform, Side }
 import ./refusal { Refusal }
-import ./train { End }
+import ./train { Control, End, Speed }
 import ./vehicle { Centimeters, Coach, Destination, Kind, Name, WattHours, Watts }
+
+// How far a platform's end may be from the train's front, which covers the longest train.
+type Offset = Int where -100_000_000 <= it <= 100_000_000
 
 pub type Request = query(Query) | command(Command)
 
@@ -14,6 +18,7 @@ pub type Command =
   | couple(id: Formation, end: End, other_id: Formation, other_end: End)
   | split(id: Formation, position: Int)
   | reverse(Formation)
+  | control(id: Formation, control: Control)
 
 pub fn parse(line: [u8]) -> Request {
   text = line.utf8() else fail Refusal.unknown
@@ -34,6 +39,8 @@ pub fn parse(line: [u8]) -> Request {
       :command(:couple(parse_id(id), parse_end(end), parse_id(other_id), parse_end(other_end)))
     ["SPLIT", id, position] => :command(:split(parse_id(id), parse_number(position)))
     ["REVERSE", id] => :command(:reverse(parse_id(id)))
+    ["SPEED", id, speed] => to_train(id, :set_speed(valid(Speed.of(parse_number(speed)))))
+    ["PLATFORM", id, side, from, to] => to_train(id, :set_platform(parse_platform(side, from, to)))
     ["TRAINS"] => :query(:trains)
     ["FIND", name] => :query(:find(parse_name(name)))
     ["TRAIN", id] => :query(:train(parse_id(id)))
@@ -44,7 +51,10 @@ pub fn parse(line: [u8]) -> Request {
 
 fn is_verb(word: Str) -> Bool {
   word is "LOCO" | "COACH" | "REMOVE" | "TRAINS" | "FIND" | "TRAIN" | "COUPLE" | "SPLIT" | "REVERSE"
+    | "SPEED" | "PLATFORM"
 }
+
+fn to_train(id: Str, control: Control) -> Request { :command(:control(parse_id(id), control)) }
 
 fn valid<T>(take parsed: T?) -> T { parsed else fail Refusal.bad_value }
 
@@ -54,3 +64,11 @@ fn parse_name(word: Str) -> Name { valid(Name.of(word)) }
 fn parse_length(word: Str) -> Centimeters { valid(Centimeters.of(parse_number(word))) }
 fn parse_watts(word: Str) -> Watts { valid(Watts.of(parse_number(word))) }
 fn parse_end(word: Str) -> End { valid(End.from_name(word)) }
+fn parse_side(word: Str) -> Side { valid(Side.from_name(word)) }
+fn parse_offset(word: Str) -> Offset { valid(Offset.of(parse_number(word))) }
+
+fn parse_platform(side: Str, from: Str, to: Str) -> Platform {
+  platform = Platform { side: parse_side(side), from: parse_offset(from), to: parse_offset(to) }
+  if platform.from >= platform.to { fail Refusal.bad_value }
+  platform
+}

@@ -9,3 +9,4 @@ pub type Refusal =
   | yard_full         // There's no room for another vehicle.
   | no_such_position  // The train has no vehicle there, or none behind it to split off.
   | same_train        // A train can't be coupled to itself.
+  | moving            // The train isn't at a standstill.

@@ -49,5 +49,6 @@ fn list_vehicles(train: Train) -> Text {
     "kind={kind} facing={vehicle.facing.name} length={vehicle.length}"
   })
 
-  listing(rows, ["length={train.length()}"])
+  platform = train.platform.map(it => "{it.side.name},{it.from},{it.to}") else "none"
+  listing(rows, ["length={train.length()}", "speed={train.speed}", "platform={platform}"])
 }

@@ -21,7 +21,7 @@ test "a new vehicle is a train of its own" {
   expect ask_lines("TRAINS") == ["OK 2", "t-1 taurus", "t-2 sleeper"]
   expect ask("FIND sleeper") == "OK t-2"
   expect ask_lines("TRAIN t-2")
-    == ["OK 1 length=2600", "1 sleeper kind=coach facing=forward length=2600"]
+    == ["OK 1 length=2600 speed=0 platform=none", "1 sleeper kind=coach facing=forward length=2600"]
 }
 
 test "a name is taken until its train is removed, and an id is never used again" {
@@ -51,6 +51,10 @@ test "a malformed request is told what's wrong" {
     ("COACH sleeper 2600 Wi\u{a0}en 1 1", "bad_value"),
     ("TRAIN 1", "bad_value"),
     ("COUPLE t-1 middle t-2 front", "bad_value"),
+    ("SPEED t-1 -1", "bad_value"),
+    ("PLATFORM t-1 both 0 100", "bad_value"),
+    ("PLATFORM t-1 left 100 100", "bad_value"),
+    ("PLATFORM t-1 left -100000001 0", "bad_value"),
   ] {
     expect (line, ask(line)) == (line, "ERR {refusal}")
   }
@@ -127,7 +131,45 @@ test "an earlier formation stays stale, even when the train is put back as it wa
     "REMOVE t-7",
     "SPLIT t-7 1",
     "REVERSE t-7",
+    "SPEED t-7 0",
+    "PLATFORM t-7 left 0 9800",
   ] {
     expect (line, ask(line)) == (line, "ERR stale")
   }
+}
+
+// ## Running and stopping
+
+fn heading(line: Str) -> Text { ask_lines(line)[0] }
+
+test "a moving train can't be coupled, split, reversed or put at a platform" {
+  set_up_night_train()
+  set_up(["LOCO vectron 1900 80000", "SPEED t-7 1"])
+  line = each(
+    "COUPLE t-7 rear t-8 front",
+    "COUPLE t-8 rear t-7 front",
+    "SPLIT t-7 1",
+    "REVERSE t-7",
+    "PLATFORM t-7 left 0 9800",
+  )
+  expect ask(line) == "ERR moving"
+  set_up(["SPEED t-7 0", line])
+}
+
+test "a platform stays where it is through a split or a change of leading end" {
+  set_up_night_train()
+  set_up(["PLATFORM t-7 left -500 8000", "SPEED t-7 0", "REVERSE t-7"])
+  expect heading("TRAIN t-8") == "OK 4 length=9800 speed=0 platform=right,1800,10300"
+  expect ask("SPLIT t-8 1") == "OK t-9 t-10"
+  expect heading("TRAIN t-9") == "OK 1 length=2600 speed=0 platform=right,1800,10300"
+  expect heading("TRAIN t-10") == "OK 3 length=7200 speed=0 platform=right,-800,7700"
+}
+
+test "a train forgets its platform when it moves or is coupled" {
+  set_up_night_train()
+  set_up(["PLATFORM t-7 left 0 9800", "SPEED t-7 160"])
+  expect heading("TRAIN t-7") == "OK 4 length=9800 speed=160 platform=none"
+
+  set_up(["SPEED t-7 0", "PLATFORM t-7 left 0 9800", "SPLIT t-7 2", "COUPLE t-8 rear t-9 front"])
+  expect heading("TRAIN t-10") == "OK 4 length=9800 speed=0 platform=none"
 }

@@ -1,20 +1,29 @@
 // One train, and the rules for changing it. Other modules can't write its fields.
+import ./platform { Platform }
 import ./refusal { Refusal }
 import ./vehicle { Centimeters, Kind, Name, Vehicle }
 
 // A train's front is its leading end.
 pub type End = front | rear
 
+pub type Speed = Int where 0 <= it <= 1_000  // In km/h.
+
 // The vehicles are listed from the leading end. A vehicle's position is its index plus one, so any
 // change to the list renumbers them.
-pub type Train { pub readonly vehicles: List<Vehicle> }
+pub type Train {
+  pub readonly vehicles: List<Vehicle>,
+  pub readonly speed: Speed = 0,
+  pub readonly platform: Platform? = none,
+}
 
 // Returns a train of one new vehicle.
 pub fn Train.new(name: Name, length: Centimeters, kind: Kind) -> Train {
   Train { vehicles: [Vehicle { name, length, kind }] }
 }
 
-pub fn Train.length(self) -> Int { @vehicles.sum(each => each.length) }
+fn length_of(vehicles: [Vehicle]) -> Int { vehicles.sum(each => each.length) }
+
+pub fn Train.length(self) -> Int { length_of(@vehicles) }
 
 pub fn Train.has(self, name: Name) -> Bool { @vehicles.any(each => each.name == name) }
 
@@ -57,23 +66,67 @@ pub spec fn is_joined(
   }
 }
 
+// ## Controls
+
+// The commands that leave a train's formation as it is.
+pub type Control = set_speed(Speed) | set_platform(Platform)
+
+pub fn Train.apply(edit self, control: Control) {
+  match control {
+    :set_speed(speed) => @set_speed(speed)
+    :set_platform(platform) => @set_platform(platform)
+  }
+}
+
+// ## Running and stopping
+
+fn Train.check_standing(self) {
+  if @speed > 0 { fail Refusal.moving }
+}
+
+fn Train.set_speed(edit self, speed: Speed) {
+  // Once the train has moved, it's no longer known where any platform is.
+  if speed > 0 { @platform = none }
+  @speed = speed
+}
+
+fn Train.set_platform(edit self, platform: Platform) {
+  @check_standing()
+  @platform = platform
+}
+
 // ## Changes of formation
 
 // Returns the same train with its other end leading. Nothing moves.
 pub fn Train.reversed(self) -> Train {
-  claim is_opposite_order(result.vehicles, @vehicles)
-  claim every name: Text { result.appearances(name) == @appearances(name) }
+  claim succeeds == (@speed == 0)
+  claim if succeeds { is_opposite_order(result.vehicles, @vehicles) }
+  claim if succeeds {
+    every name: Text { result.appearances(name) == @appearances(name) }
+  }
 
-  Train { vehicles: @vehicles.reversed().map(each => each.turned()) }
+  @check_standing()
+  Train {
+    vehicles: @vehicles.reversed().map(each => each.turned()),
+    platform: @platform?.seen_from_rear(@length()),
+  }
 }
 
 // Returns the train that's made by coupling one of this train's ends to one of another's. This
-// train's vehicles keep their facing.
+// train's vehicles keep their facing. It takes a move to couple, so the result is at no platform.
 pub fn Train.coupled(self, end: End, other: Train, other_end: End) -> Train {
-  claim is_joined(result.vehicles, @vehicles, end, other.vehicles, other_end)
-  claim every name: Text {
-    result.appearances(name) == @appearances(name) + other.appearances(name)
+  claim if succeeds {
+    is_joined(result.vehicles, @vehicles, end, other.vehicles, other_end)
   }
+
+  claim if succeeds {
+    every name: Text {
+      result.appearances(name) == @appearances(name) + other.appearances(name)
+    }
+  }
+
+  @check_standing()
+  other.check_standing()
 
   // Trains that meet front to front or rear to rear point opposite ways.
   aligned = if end == other_end { other.reversed() } else { other }
@@ -87,6 +140,9 @@ pub fn Train.coupled(self, end: End, other: Train, other_end: End) -> Train {
 pub fn Train.split(self, position: Int) -> (Train, Train) {
   claim if succeeds { result.0.vehicles + result.1.vehicles == @vehicles }
 
+  @check_standing()
   if not (1 <= position < @vehicles.size) { fail Refusal.no_such_position }
-  (Train { vehicles: @vehicles[..position] }, Train { vehicles: @vehicles[position..] })
+  front = Train { vehicles: @vehicles[..position], platform: @platform }
+  rear = Train { vehicles: @vehicles[position..], platform: @platform?.seen_from(front.length()) }
+  (front, rear)
 }

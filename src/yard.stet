@@ -2,7 +2,7 @@
 // some of its edits, so call it on a draft.
 import ./formation { Formation }
 import ./refusal { Refusal }
-import ./train { End, Train, is_joined, is_opposite_order, is_same_order }
+import ./train { Control, End, Train, is_joined, is_opposite_order, is_same_order }
 import ./vehicle { Centimeters, Kind, Name }
 
 // Every change works on a copy of the yard, and this quota keeps that quick.
@@ -68,6 +68,11 @@ pub fn Yard.remove(edit self, id: Formation) -> Train {
   claim succeeds == (old @trains).has(id) and not @trains.has(id)
 
   @trains.swap_remove(id) else fail Refusal.stale
+}
+
+pub fn Yard.apply(edit self, id: Formation, control: Control) {
+  edit train = @trains.get(id) else fail Refusal.stale
+  train.apply(control)
 }
 
 // ## Changes of formation
