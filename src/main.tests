@@ -89,3 +89,13 @@ test "only one of several callers gets to change a formation" {
       | ("ERR stale, ERR stale, OK", "OK 0")
   })
 }
+
+test "when the driver departs as the crew releases the doors, only one of them succeeds" {
+  with_server(() => {
+    set_up_train()
+    expect send("crew", "PLATFORM t-3 left 0 4600") == "OK"
+    replies = race(["SPEED t-3 40", "RELEASE t-3 all left"])
+    is_released = send("crew", "DOORS t-3").contains("released=left")
+    expect replies == if is_released { ["ERR doors_released", "OK"] } else { ["OK", "ERR moving"] }
+  })
+}

@@ -20,3 +20,8 @@ pub fn Platform.seen_from_rear(self, train_length: Int) -> Platform {
 pub fn Platform.seen_from(self, offset: Int) -> Platform {
   Platform { side: @side, from: @from - offset, to: @to - offset }
 }
+
+// Whether the platform runs along the whole of a vehicle that begins at `offset`.
+pub fn Platform.covers(self, offset: Int, length: Int) -> Bool {
+  @from <= offset and offset + length <= @to
+}

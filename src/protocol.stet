@@ -2,7 +2,7 @@
 import ./formation { Formation }
 import ./platform { Platform, Side }
 import ./refusal { Refusal }
-import ./train { Control, End, Speed }
+import ./train { Control, End, Speed, Target }
 import ./vehicle { Centimeters, Coach, Destination, Kind, Name, WattHours, Watts }
 
 // How far a platform's end may be from the train's front, which covers the longest train.
@@ -10,7 +10,7 @@ type Offset = Int where -100_000_000 <= it <= 100_000_000
 
 pub type Request = query(Query) | command(Command)
 
-pub type Query = trains | find(Name) | train(Formation)
+pub type Query = trains | find(Name) | train(Formation) | doors(Formation)
 
 pub type Command =
   | add(name: Name, length: Centimeters, kind: Kind)
@@ -41,9 +41,12 @@ pub fn parse(line: [u8]) -> Request {
     ["REVERSE", id] => :command(:reverse(parse_id(id)))
     ["SPEED", id, speed] => to_train(id, :set_speed(valid(Speed.of(parse_number(speed)))))
     ["PLATFORM", id, side, from, to] => to_train(id, :set_platform(parse_platform(side, from, to)))
+    ["RELEASE", id, target, side] => to_train(id, :release(parse_target(target), parse_side(side)))
+    ["LOCK", id, target] => to_train(id, :lock(parse_target(target)))
     ["TRAINS"] => :query(:trains)
     ["FIND", name] => :query(:find(parse_name(name)))
     ["TRAIN", id] => :query(:train(parse_id(id)))
+    ["DOORS", id] => :query(:doors(parse_id(id)))
     [word, ..] if is_verb(word) => fail Refusal.arguments
     else => fail Refusal.unknown
   }
@@ -51,7 +54,7 @@ pub fn parse(line: [u8]) -> Request {
 
 fn is_verb(word: Str) -> Bool {
   word is "LOCO" | "COACH" | "REMOVE" | "TRAINS" | "FIND" | "TRAIN" | "COUPLE" | "SPLIT" | "REVERSE"
-    | "SPEED" | "PLATFORM"
+    | "SPEED" | "PLATFORM" | "RELEASE" | "LOCK" | "DOORS"
 }
 
 fn to_train(id: Str, control: Control) -> Request { :command(:control(parse_id(id), control)) }
@@ -66,6 +69,10 @@ fn parse_watts(word: Str) -> Watts { valid(Watts.of(parse_number(word))) }
 fn parse_end(word: Str) -> End { valid(End.from_name(word)) }
 fn parse_side(word: Str) -> Side { valid(Side.from_name(word)) }
 fn parse_offset(word: Str) -> Offset { valid(Offset.of(parse_number(word))) }
+
+fn parse_target(word: Str) -> Target {
+  if word == "all" { :all } else { :position(parse_number(word)) }
+}
 
 fn parse_platform(side: Str, from: Str, to: Str) -> Platform {
   platform = Platform { side: parse_side(side), from: parse_offset(from), to: parse_offset(to) }

@@ -10,3 +10,8 @@ pub type Refusal =
   | no_such_position  // The train has no vehicle there, or none behind it to split off.
   | same_train        // A train can't be coupled to itself.
   | moving            // The train isn't at a standstill.
+  | not_a_coach       // The vehicle at that position is a locomotive.
+  | doors_released    // The doors have to be locked first.
+  | no_platform       // The train isn't known to be at a platform.
+  | wrong_side        // The platform is on the other side.
+  | off_platform      // None of the coaches that were asked for is wholly alongside the platform.

@@ -2,7 +2,7 @@
 import ./protocol { Query }
 import ./refusal { Refusal }
 import ./train { Train }
-import ./vehicle { Vehicle }
+import ./vehicle { Vehicle, train_side }
 import ./yard { Yard }
 
 // Returns the reply.
@@ -11,6 +11,7 @@ pub fn run(yard: Yard, query: Query) -> Text {
     :trains => list_trains(yard)
     :find(name) => "OK {yard.formation_with(name) else fail Refusal.no_such_vehicle}"
     :train(id) => list_vehicles(yard.train(id))
+    :doors(id) => list_doors(yard.train(id))
   }
 }
 
@@ -51,4 +52,15 @@ fn list_vehicles(train: Train) -> Text {
 
   platform = train.platform.map(it => "{it.side.name},{it.from},{it.to}") else "none"
   listing(rows, ["length={train.length()}", "speed={train.speed}", "platform={platform}"])
+}
+
+fn list_doors(train: Train) -> Text {
+  rows = vehicle_rows(train, (index, vehicle) => {
+    if vehicle.kind is not :coach(_) { return none }
+    alongside = if train.is_alongside(index) { "yes" } else { "no" }
+    own = vehicle.released else return "alongside={alongside} released=none own_side=none"
+    "alongside={alongside} released={train_side(vehicle.facing, own).name} own_side={own.name}"
+  })
+
+  listing(rows)
 }

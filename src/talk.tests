@@ -55,6 +55,8 @@ test "a malformed request is told what's wrong" {
     ("PLATFORM t-1 both 0 100", "bad_value"),
     ("PLATFORM t-1 left 100 100", "bad_value"),
     ("PLATFORM t-1 left -100000001 0", "bad_value"),
+    ("RELEASE t-1 left", "arguments"),
+    ("RELEASE t-1 left all", "bad_value"),
   ] {
     expect (line, ask(line)) == (line, "ERR {refusal}")
   }
@@ -133,6 +135,9 @@ test "an earlier formation stays stale, even when the train is put back as it wa
     "REVERSE t-7",
     "SPEED t-7 0",
     "PLATFORM t-7 left 0 9800",
+    "RELEASE t-7 all left",
+    "LOCK t-7 all",
+    "DOORS t-7",
   ] {
     expect (line, ask(line)) == (line, "ERR stale")
   }
@@ -172,4 +177,80 @@ test "a train forgets its platform when it moves or is coupled" {
 
   set_up(["SPEED t-7 0", "PLATFORM t-7 left 0 9800", "SPLIT t-7 2", "COUPLE t-8 rear t-9 front"])
   expect heading("TRAIN t-10") == "OK 4 length=9800 speed=0 platform=none"
+}
+
+// ## Doors
+
+// Names the coaches that have unlocked doors.
+fn released(id: Str) -> Text {
+  rows = ask_lines("DOORS {id}")[1..].filter(row => not row.contains("released=none"))
+  rows.map(row => "{row.words().list()[1]}").join(" ")
+}
+
+test "a coach that faces backward opens its other side, and one past the platform stays locked" {
+  set_up_night_train()
+  set_up(["PLATFORM t-7 left -500 8000", "RELEASE t-7 all left"])
+  expect ask_lines("DOORS t-7") == [
+    "OK 3",
+    "2 sleeper alongside=yes released=left own_side=left",
+    "3 couchette alongside=yes released=left own_side=right",
+    "4 seats alongside=no released=none own_side=none",
+  ]
+
+  // The same doors are on the train's right once its other end leads.
+  set_up(["REVERSE t-7"])
+  expect ask_lines("DOORS t-8") == [
+    "OK 3",
+    "1 seats alongside=no released=none own_side=none",
+    "2 couchette alongside=yes released=right own_side=right",
+    "3 sleeper alongside=yes released=right own_side=left",
+  ]
+}
+
+test "a coach that overhangs by a centimeter stays locked" {
+  set_up_night_train()
+  (span, expected) =
+    each(("2000 7200", "sleeper couchette"), ("2001 7200", "couchette"), ("2000 7199", "sleeper"))
+  set_up(["PLATFORM t-7 right {span}", "RELEASE t-7 all right"])
+  expect released("t-7") == expected
+}
+
+test "a release that's refused is told why" {
+  set_up_night_train()
+  set_up(["PLATFORM t-7 left 0 9800", "SPEED t-7 1"])
+  expect ask("RELEASE t-7 all left") == "ERR moving"
+  set_up(["SPEED t-7 0"])
+  expect ask("RELEASE t-7 all left") == "ERR no_platform"
+
+  set_up(["PLATFORM t-7 left 0 5000"])
+  expect ask("RELEASE t-7 all right") == "ERR wrong_side"
+  expect ask("RELEASE t-7 1 left") == "ERR not_a_coach"
+  expect ask("RELEASE t-7 3 left") == "ERR off_platform"
+  expect ask("RELEASE t-7 {each(Int.min_value(), 0, 5)} left") == "ERR no_such_position"
+
+  set_up(["PLATFORM t-7 left 0 3000"])
+  expect ask("RELEASE t-7 all left") == "ERR off_platform"
+  expect released("t-7") == ""
+}
+
+test "one coach can be released or locked without the others" {
+  set_up_night_train()
+  set_up(["PLATFORM t-7 left 0 9800", "RELEASE t-7 4 left", "RELEASE t-7 2 left"])
+  expect released("t-7") == "sleeper seats"
+  set_up(["LOCK t-7 4"])
+  expect released("t-7") == "sleeper"
+}
+
+test "nothing moves the train or its platform while a door is released" {
+  set_up_night_train()
+  set_up(["LOCO vectron 1900 80000", "PLATFORM t-7 left 0 9800", "RELEASE t-7 3 left"])
+  line = each(
+    "SPEED t-7 1",
+    "PLATFORM t-7 right 0 9800",
+    "SPLIT t-7 1",
+    "COUPLE t-7 rear t-8 front",
+    "COUPLE t-8 rear t-7 front",
+  )
+  expect ask(line) == "ERR doors_released"
+  set_up(["LOCK t-7 all", line])
 }

@@ -1,7 +1,7 @@
 // One train, and the rules for changing it. Other modules can't write its fields.
-import ./platform { Platform }
+import ./platform { Platform, Side }
 import ./refusal { Refusal }
-import ./vehicle { Centimeters, Kind, Name, Vehicle }
+import ./vehicle { Centimeters, Kind, Name, Vehicle, own_side }
 
 // A train's front is its leading end.
 pub type End = front | rear
@@ -68,14 +68,36 @@ pub spec fn is_joined(
 
 // ## Controls
 
+// Which coaches a command is for.
+pub type Target = all | position(Int)
+
 // The commands that leave a train's formation as it is.
-pub type Control = set_speed(Speed) | set_platform(Platform)
+pub type Control =
+  | set_speed(Speed)
+  | set_platform(Platform)
+  | release(target: Target, side: Side)
+  | lock(Target)
 
 pub fn Train.apply(edit self, control: Control) {
   match control {
     :set_speed(speed) => @set_speed(speed)
     :set_platform(platform) => @set_platform(platform)
+    :release(target, side) => @release(target, side)
+    :lock(target) => @lock(target)
   }
+}
+
+fn Target.includes(self, index: Size) -> Bool {
+  match self {
+    :all => true
+    :position(position) => position == index + 1
+  }
+}
+
+fn Train.check_target(self, target: Target) {
+  :position(position) = target else return
+  if not (1 <= position <= @vehicles.size) { fail Refusal.no_such_position }
+  if @vehicles[position - 1].kind is not :coach(_) { fail Refusal.not_a_coach }
 }
 
 // ## Running and stopping
@@ -85,19 +107,63 @@ fn Train.check_standing(self) {
 }
 
 fn Train.set_speed(edit self, speed: Speed) {
-  // Once the train has moved, it's no longer known where any platform is.
-  if speed > 0 { @platform = none }
+  if speed > 0 {
+    @check_locked()
+    @platform = none  // Once the train has moved, it's no longer known where any platform is.
+  }
+
   @speed = speed
 }
 
 fn Train.set_platform(edit self, platform: Platform) {
   @check_standing()
+  @check_locked()
   @platform = platform
+}
+
+// ## Doors
+
+fn Train.is_locked(self) -> Bool { @vehicles.all(each => each.released is none) }
+
+fn Train.check_locked(self) {
+  if not @is_locked() { fail Refusal.doors_released }
+}
+
+// Whether the whole of a vehicle is alongside the platform.
+pub fn Train.is_alongside(self, index: Size) -> Bool {
+  require index < @vehicles.size
+
+  @platform is some(platform)
+    and platform.covers(length_of(@vehicles[..index]), @vehicles[index].length)
+}
+
+// Unlocks one side of those of the target's coaches that are alongside the platform.
+fn Train.release(edit self, target: Target, side: Side) {
+  @check_target(target)
+  @check_standing()
+  platform = @platform else fail Refusal.no_platform
+  if side != platform.side { fail Refusal.wrong_side }
+
+  opens = List.filled_by(@vehicles.size, index => {
+    target.includes(index) and @vehicles[index].kind is :coach(_) and @is_alongside(index)
+  })
+
+  if not opens.has(true) { fail Refusal.off_platform }
+  for index, edit vehicle in @vehicles {
+    if opens[index] { vehicle.released = own_side(vehicle.facing, side) }
+  }
+}
+
+fn Train.lock(edit self, target: Target) {
+  @check_target(target)
+  for index, edit vehicle in @vehicles {
+    if target.includes(index) { vehicle.released = none }
+  }
 }
 
 // ## Changes of formation
 
-// Returns the same train with its other end leading. Nothing moves.
+// Returns the same train with its other end leading. Nothing moves, so doors may stay released.
 pub fn Train.reversed(self) -> Train {
   claim succeeds == (@speed == 0)
   claim if succeeds { is_opposite_order(result.vehicles, @vehicles) }
@@ -127,6 +193,8 @@ pub fn Train.coupled(self, end: End, other: Train, other_end: End) -> Train {
 
   @check_standing()
   other.check_standing()
+  @check_locked()
+  other.check_locked()
 
   // Trains that meet front to front or rear to rear point opposite ways.
   aligned = if end == other_end { other.reversed() } else { other }
@@ -141,6 +209,7 @@ pub fn Train.split(self, position: Int) -> (Train, Train) {
   claim if succeeds { result.0.vehicles + result.1.vehicles == @vehicles }
 
   @check_standing()
+  @check_locked()
   if not (1 <= position < @vehicles.size) { fail Refusal.no_such_position }
   front = Train { vehicles: @vehicles[..position], platform: @platform }
   rear = Train { vehicles: @vehicles[position..], platform: @platform?.seen_from(front.length()) }

@@ -1,4 +1,5 @@
 // One locomotive or coach. The ranges are generous for any real one.
+import ./platform { Side }
 
 pub type Name = Text where is_word(it)
 pub type Centimeters = Int where 1 <= it <= 100_000
@@ -20,9 +21,31 @@ fn is_place(text: Str) -> Bool {
 // A vehicle faces forward if its own front points to its train's leading end.
 pub type Facing = forward | backward
 
+// A side of a vehicle, for someone who faces the vehicle's own front. It's a different type from
+// the train's Side, so that no command can reach a door without being translated.
+pub type OwnSide = left | right
+
+pub table own_side(facing: Facing, side: Side) -> OwnSide {
+  :forward  | :left  => :left
+  :forward  | :right => :right
+  :backward | :left  => :right
+  :backward | :right => :left
+}
+
+pub fn train_side(facing: Facing, own: OwnSide) -> Side {
+  if own_side(facing, :left) == own { :left } else { :right }
+}
+
 pub data Coach { destination: Destination, heater: Watts, capacity: WattHours }
 pub type Kind = locomotive(supply: Watts) | coach(Coach)
-pub data Vehicle { name: Name, length: Centimeters, kind: Kind, facing: Facing = :forward }
+
+pub data Vehicle {
+  name: Name,
+  length: Centimeters,
+  kind: Kind,
+  facing: Facing = :forward,
+  released: OwnSide? = none,  // The side whose passenger doors are unlocked.
+}
 
 // Returns the same vehicle, as it's seen from its train's other end.
 pub fn Vehicle.turned(self) -> Vehicle {
