@@ -1,7 +1,7 @@
 // One train, and the rules for changing it. Other modules can't write its fields.
 import ./platform { Platform, Side }
 import ./refusal { Refusal }
-import ./vehicle { Centimeters, Kind, Name, Vehicle, own_side }
+import ./vehicle { Centimeters, Kind, Name, OwnSide, Vehicle, own_side }
 
 // A train's front is its leading end.
 pub type End = front | rear
@@ -15,6 +15,29 @@ pub type Train {
   pub readonly speed: Speed = 0,
   pub readonly platform: Platform? = none,
 }
+  // Whoever steps out of an unlocked door steps from a standing train onto the platform.
+  claim every i in 0..@vehicles.size {
+    if @vehicles[i].released is some(door) {
+      @speed == 0
+        and @platform is some(platform)
+        and looks_onto(@vehicles[i], door, platform)
+        and lies_along(@vehicles, i, platform)
+    }
+  }
+
+// These two say again where a door is, so that the claims don't rely on the code's own geometry.
+spec fn looks_onto(vehicle: Vehicle, door: OwnSide, platform: Platform) -> Bool {
+  is_on_trains_left = (door is :left) == (vehicle.facing is :forward)
+  is_on_trains_left == (platform.side is :left)
+}
+
+spec fn lies_along(vehicles: [Vehicle], index: Int, platform: Platform) -> Bool {
+  0 <= index < vehicles.size
+    and platform.from <= span(vehicles[..index])
+    and span(vehicles[..index]) + vehicles[index].length <= platform.to
+}
+
+spec fn span(vehicles: [Vehicle]) -> Int { vehicles.sum(each => each.length) }
 
 // Returns a train of one new vehicle.
 pub fn Train.new(name: Name, length: Centimeters, kind: Kind) -> Train {
@@ -139,6 +162,20 @@ pub fn Train.is_alongside(self, index: Size) -> Bool {
 
 // Unlocks one side of those of the target's coaches that are alongside the platform.
 fn Train.release(edit self, target: Target, side: Side) {
+  // Nobody is kept from a door that's safe to open, and no other coach is touched.
+  claim if old @speed == 0 and old @platform is some(platform) and platform.side == side {
+    every i in 0..@vehicles.size {
+      is_wanted = (target is :all or target == :position(i + 1)) and @vehicles[i].kind is :coach(_)
+      if is_wanted and lies_along(@vehicles, i, platform) {
+        succeeds and @vehicles[i].released is not none
+      } else {
+        @vehicles[i] == (old @vehicles)[i]
+      }
+    }
+  } else {
+    fails
+  }
+
   @check_target(target)
   @check_standing()
   platform = @platform else fail Refusal.no_platform
@@ -172,10 +209,24 @@ pub fn Train.reversed(self) -> Train {
   }
 
   @check_standing()
-  Train {
-    vehicles: @vehicles.reversed().map(each => each.turned()),
-    platform: @platform?.seen_from_rear(@length()),
+  vehicles = @vehicles.reversed().map(each => each.turned())
+  prove every i in 0..vehicles.size {
+    span(vehicles[..i]) + vehicles[i].length + span(@vehicles[..vehicles.size - 1 - i])
+      == span(@vehicles)
+  } by {
+    spans_from_both_ends_meet(vehicles, @vehicles, i + 1)
   }
+
+  Train { vehicles, platform: @platform?.seen_from_rear(@length()) }
+}
+
+// Measuring to the same coupling from each end of a train gives its whole length.
+proof fn spans_from_both_ends_meet(a: [Vehicle], b: [Vehicle], count: Int) {
+  require a.size == b.size, 0 <= count <= a.size
+  require every i in 0..a.size { a[i].length == b[b.size - 1 - i].length }
+  claim span(a[..count]) + span(b[..b.size - count]) == span(b)
+
+  if count > 0 { spans_from_both_ends_meet(a, b, count - 1) }
 }
 
 // Returns the train that's made by coupling one of this train's ends to one of another's. This
