@@ -10,7 +10,7 @@ type Offset = Int where -100_000_000 <= it <= 100_000_000
 
 pub type Request = query(Query) | command(Command)
 
-pub type Query = trains | find(Name) | train(Formation) | doors(Formation)
+pub type Query = trains | find(Name) | train(Formation) | doors(Formation) | destinations(Formation)
 
 pub type Command =
   | add(name: Name, length: Centimeters, kind: Kind)
@@ -27,7 +27,7 @@ pub fn parse(line: [u8]) -> Request {
       :command(:add(parse_name(name), parse_length(length), :locomotive(parse_watts(supply))))
     ["COACH", name, length, destination, heater, capacity] => {
       coach = Coach {
-        destination: valid(Destination.of(destination)),
+        destination: parse_destination(destination),
         heater: parse_watts(heater),
         capacity: valid(WattHours.of(parse_number(capacity))),
       }
@@ -43,10 +43,13 @@ pub fn parse(line: [u8]) -> Request {
     ["PLATFORM", id, side, from, to] => to_train(id, :set_platform(parse_platform(side, from, to)))
     ["RELEASE", id, target, side] => to_train(id, :release(parse_target(target), parse_side(side)))
     ["LOCK", id, target] => to_train(id, :lock(parse_target(target)))
+    ["ROUTE", id, target, destination] =>
+      to_train(id, :route(parse_target(target), parse_destination(destination)))
     ["TRAINS"] => :query(:trains)
     ["FIND", name] => :query(:find(parse_name(name)))
     ["TRAIN", id] => :query(:train(parse_id(id)))
     ["DOORS", id] => :query(:doors(parse_id(id)))
+    ["DESTINATIONS", id] => :query(:destinations(parse_id(id)))
     [word, ..] if is_verb(word) => fail Refusal.arguments
     else => fail Refusal.unknown
   }
@@ -54,7 +57,7 @@ pub fn parse(line: [u8]) -> Request {
 
 fn is_verb(word: Str) -> Bool {
   word is "LOCO" | "COACH" | "REMOVE" | "TRAINS" | "FIND" | "TRAIN" | "COUPLE" | "SPLIT" | "REVERSE"
-    | "SPEED" | "PLATFORM" | "RELEASE" | "LOCK" | "DOORS"
+    | "SPEED" | "PLATFORM" | "RELEASE" | "LOCK" | "DOORS" | "ROUTE" | "DESTINATIONS"
 }
 
 fn to_train(id: Str, control: Control) -> Request { :command(:control(parse_id(id), control)) }
@@ -64,6 +67,7 @@ fn valid<T>(take parsed: T?) -> T { parsed else fail Refusal.bad_value }
 fn parse_number(word: Str) -> Int { valid(word.to_int()) }
 fn parse_id(word: Str) -> Formation { valid(Formation.read(word)) }
 fn parse_name(word: Str) -> Name { valid(Name.of(word)) }
+fn parse_destination(word: Str) -> Destination { valid(Destination.of(word)) }
 fn parse_length(word: Str) -> Centimeters { valid(Centimeters.of(parse_number(word))) }
 fn parse_watts(word: Str) -> Watts { valid(Watts.of(parse_number(word))) }
 fn parse_end(word: Str) -> End { valid(End.from_name(word)) }

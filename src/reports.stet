@@ -12,6 +12,7 @@ pub fn run(yard: Yard, query: Query) -> Text {
     :find(name) => "OK {yard.formation_with(name) else fail Refusal.no_such_vehicle}"
     :train(id) => list_vehicles(yard.train(id))
     :doors(id) => list_doors(yard.train(id))
+    :destinations(id) => list_destinations(yard.train(id))
   }
 }
 
@@ -60,6 +61,15 @@ fn list_doors(train: Train) -> Text {
     alongside = if train.is_alongside(index) { "yes" } else { "no" }
     own = vehicle.released else return "alongside={alongside} released=none own_side=none"
     "alongside={alongside} released={train_side(vehicle.facing, own).name} own_side={own.name}"
+  })
+
+  listing(rows)
+}
+
+fn list_destinations(train: Train) -> Text {
+  rows = train.destinations().map((destination, indexes) => {
+    coaches = indexes.map(index => "{index + 1}:{train.vehicles[index].name}")
+    "{destination} {coaches.join(" ")}"
   })
 
   listing(rows)

@@ -138,6 +138,8 @@ test "an earlier formation stays stale, even when the train is put back as it wa
     "RELEASE t-7 all left",
     "LOCK t-7 all",
     "DOORS t-7",
+    "ROUTE t-7 2 Wien",
+    "DESTINATIONS t-7",
   ] {
     expect (line, ask(line)) == (line, "ERR stale")
   }
@@ -253,4 +255,26 @@ test "nothing moves the train or its platform while a door is released" {
   )
   expect ask(line) == "ERR doors_released"
   set_up(["LOCK t-7 all", line])
+}
+
+// ## Destinations
+
+test "each coach is listed under its destination, at its present position" {
+  set_up_night_train()
+  expect ask_lines("DESTINATIONS t-7")
+    == ["OK 2", "Zürich 2:sleeper 4:seats", "Venezia 3:couchette"]
+
+  set_up(["REVERSE t-7", "ROUTE t-8 1 Venezia"])
+  expect ask_lines("DESTINATIONS t-8")
+    == ["OK 2", "Venezia 1:seats 2:couchette", "Zürich 3:sleeper"]
+
+  set_up(["SPLIT t-8 2", "ROUTE t-9 all Kraków"])
+  expect ask_lines("DESTINATIONS t-9") == ["OK 1", "Kraków 1:seats 2:couchette"]
+  expect ask_lines("DESTINATIONS t-10") == ["OK 1", "Zürich 1:sleeper"]
+}
+
+test "a locomotive has no destination" {
+  set_up(["LOCO taurus 2000 60000", "ROUTE t-1 all Wien"])
+  expect ask("ROUTE t-1 1 Wien") == "ERR not_a_coach"
+  expect ask("DESTINATIONS t-1") == "OK 0"
 }

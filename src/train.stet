@@ -1,7 +1,7 @@
 // One train, and the rules for changing it. Other modules can't write its fields.
 import ./platform { Platform, Side }
 import ./refusal { Refusal }
-import ./vehicle { Centimeters, Kind, Name, OwnSide, Vehicle, own_side }
+import ./vehicle { Centimeters, Coach, Destination, Kind, Name, OwnSide, Vehicle, own_side }
 
 // A train's front is its leading end.
 pub type End = front | rear
@@ -100,6 +100,7 @@ pub type Control =
   | set_platform(Platform)
   | release(target: Target, side: Side)
   | lock(Target)
+  | route(target: Target, destination: Destination)
 
 pub fn Train.apply(edit self, control: Control) {
   match control {
@@ -107,6 +108,8 @@ pub fn Train.apply(edit self, control: Control) {
     :set_platform(platform) => @set_platform(platform)
     :release(target, side) => @release(target, side)
     :lock(target) => @lock(target)
+    :route(target, destination) =>
+      @edit_coaches(target, coach => { coach.destination = destination })
   }
 }
 
@@ -121,6 +124,13 @@ fn Train.check_target(self, target: Target) {
   :position(position) = target else return
   if not (1 <= position <= @vehicles.size) { fail Refusal.no_such_position }
   if @vehicles[position - 1].kind is not :coach(_) { fail Refusal.not_a_coach }
+}
+
+fn Train.edit_coaches(edit self, target: Target, make_edit: fn(edit Coach)) {
+  @check_target(target)
+  for index, edit vehicle in @vehicles {
+    if target.includes(index) and edit vehicle.kind is :coach(coach) { make_edit(edit coach) }
+  }
 }
 
 // ## Running and stopping
@@ -196,6 +206,18 @@ fn Train.lock(edit self, target: Target) {
   for index, edit vehicle in @vehicles {
     if target.includes(index) { vehicle.released = none }
   }
+}
+
+// ## Destinations
+
+// Returns the indexes of the coaches that are bound for each destination, from the leading end.
+pub fn Train.destinations(self) -> Map<Destination, List<Int>> {
+  var found = Map<Destination, List<Int>>()
+  for index, vehicle in @vehicles {
+    if vehicle.kind is :coach(coach) { found.get_or_insert(coach.destination, []).push(index) }
+  }
+
+  found
 }
 
 // ## Changes of formation
