@@ -1,16 +1,23 @@
 // Parses a line into a request. README.md lists them.
 import ./formation { Formation }
 import ./platform { Platform, Side }
+import ./power { Watts }
 import ./refusal { Refusal }
 import ./train { Control, End, Speed, Target }
-import ./vehicle { Centimeters, Coach, Destination, Kind, Name, WattHours, Watts }
+import ./vehicle { Centimeters, Coach, Destination, Kind, Name, Switch, WattHours }
 
 // How far a platform's end may be from the train's front, which covers the longest train.
 type Offset = Int where -100_000_000 <= it <= 100_000_000
 
 pub type Request = query(Query) | command(Command)
 
-pub type Query = trains | find(Name) | train(Formation) | doors(Formation) | destinations(Formation)
+pub type Query =
+  | trains
+  | find(Name)
+  | train(Formation)
+  | doors(Formation)
+  | destinations(Formation)
+  | power(Formation)
 
 pub type Command =
   | add(name: Name, length: Centimeters, kind: Kind)
@@ -45,11 +52,13 @@ pub fn parse(line: [u8]) -> Request {
     ["LOCK", id, target] => to_train(id, :lock(parse_target(target)))
     ["ROUTE", id, target, destination] =>
       to_train(id, :route(parse_target(target), parse_destination(destination)))
+    ["HEAT", id, target, switch] => to_train(id, :heat(parse_target(target), parse_switch(switch)))
     ["TRAINS"] => :query(:trains)
     ["FIND", name] => :query(:find(parse_name(name)))
     ["TRAIN", id] => :query(:train(parse_id(id)))
     ["DOORS", id] => :query(:doors(parse_id(id)))
     ["DESTINATIONS", id] => :query(:destinations(parse_id(id)))
+    ["POWER", id] => :query(:power(parse_id(id)))
     [word, ..] if is_verb(word) => fail Refusal.arguments
     else => fail Refusal.unknown
   }
@@ -57,7 +66,8 @@ pub fn parse(line: [u8]) -> Request {
 
 fn is_verb(word: Str) -> Bool {
   word is "LOCO" | "COACH" | "REMOVE" | "TRAINS" | "FIND" | "TRAIN" | "COUPLE" | "SPLIT" | "REVERSE"
-    | "SPEED" | "PLATFORM" | "RELEASE" | "LOCK" | "DOORS" | "ROUTE" | "DESTINATIONS"
+    | "SPEED" | "PLATFORM" | "RELEASE" | "LOCK" | "DOORS" | "ROUTE" | "DESTINATIONS" | "HEAT"
+    | "POWER"
 }
 
 fn to_train(id: Str, control: Control) -> Request { :command(:control(parse_id(id), control)) }
@@ -72,6 +82,7 @@ fn parse_length(word: Str) -> Centimeters { valid(Centimeters.of(parse_number(wo
 fn parse_watts(word: Str) -> Watts { valid(Watts.of(parse_number(word))) }
 fn parse_end(word: Str) -> End { valid(End.from_name(word)) }
 fn parse_side(word: Str) -> Side { valid(Side.from_name(word)) }
+fn parse_switch(word: Str) -> Switch { valid(Switch.from_name(word)) }
 fn parse_offset(word: Str) -> Offset { valid(Offset.of(parse_number(word))) }
 
 fn parse_target(word: Str) -> Target {

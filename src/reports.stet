@@ -13,6 +13,7 @@ pub fn run(yard: Yard, query: Query) -> Text {
     :train(id) => list_vehicles(yard.train(id))
     :doors(id) => list_doors(yard.train(id))
     :destinations(id) => list_destinations(yard.train(id))
+    :power(id) => list_power(yard.train(id))
   }
 }
 
@@ -73,4 +74,17 @@ fn list_destinations(train: Train) -> Text {
   })
 
   listing(rows)
+}
+
+fn list_power(train: Train) -> Text {
+  shares = train.shares()
+  rows = vehicle_rows(train, (index, vehicle) => {
+    :coach(coach) = vehicle.kind else return none
+    share = shares[index]
+    "heater={coach.heating.name} essentials={share.essentials} heating={share.heating}"
+  })
+
+  wanted = train.vehicles.sum(vehicle => vehicle.demand().total())
+  used = shares.sum(share => share.total())
+  listing(rows, ["supply={train.supply()}", "wanted={wanted}", "used={used}"])
 }

@@ -57,6 +57,7 @@ test "a malformed request is told what's wrong" {
     ("PLATFORM t-1 left -100000001 0", "bad_value"),
     ("RELEASE t-1 left", "arguments"),
     ("RELEASE t-1 left all", "bad_value"),
+    ("HEAT t-1 all warm", "bad_value"),
   ] {
     expect (line, ask(line)) == (line, "ERR {refusal}")
   }
@@ -140,6 +141,8 @@ test "an earlier formation stays stale, even when the train is put back as it wa
     "DOORS t-7",
     "ROUTE t-7 2 Wien",
     "DESTINATIONS t-7",
+    "HEAT t-7 2 off",
+    "POWER t-7",
   ] {
     expect (line, ask(line)) == (line, "ERR stale")
   }
@@ -277,4 +280,44 @@ test "a locomotive has no destination" {
   set_up(["LOCO taurus 2000 60000", "ROUTE t-1 all Wien"])
   expect ask("ROUTE t-1 1 Wien") == "ERR not_a_coach"
   expect ask("DESTINATIONS t-1") == "OK 0"
+}
+
+// ## Power
+
+// Returns one of the numbers in the power report, for each coach.
+fn readings(id: Str, key: Str) -> List<Int> {
+  ask("POWER {id}").words().filter_map(word => word.strip_prefix("{key}=")?.to_int())
+}
+
+test "when power is short, every heater is cut by the same fraction" {
+  set_up_night_train()
+  expect heading("POWER t-7") == "OK 3 supply=60000 wanted=81000 used=60000"
+  expect readings("t-7", "essentials") == [2000, 2000, 2000]
+  expect readings("t-7", "heating") == [21600, 14400, 18000]
+}
+
+test "switching one heater off leaves more for the others" {
+  set_up_night_train()
+  set_up(["REVERSE t-7", "HEAT t-8 3 off"])
+  expect heading("POWER t-8") == "OK 3 supply=60000 wanted=51000 used=51000"
+  expect readings("t-8", "heating") == [25000, 20000, 0]
+  expect ask_lines("POWER t-8")[3].starts_with("3 sleeper heater=off")
+}
+
+test "a portion has only its own locomotive's power, and the essentials come first" {
+  set_up_night_train()
+  set_up(["SPLIT t-7 2"])
+  expect readings("t-8", "heating") == [30000]
+  expect heading("POWER t-9") == "OK 2 supply=0 wanted=49000 used=0"
+
+  set_up(["LOCO shunter 1000 3001", "COUPLE t-9 rear t-10 front"])
+  expect readings("t-11", "essentials") == [1500, 1500]
+  expect readings("t-11", "heating") == [0, 0]
+}
+
+test "the strongest of two locomotives feeds the train" {
+  set_up_night_train()
+  (second, expected) = each((50000, 60000), (60000, 60000), (70000, 70000))
+  set_up(["LOCO vectron 1900 {second}", "COUPLE t-7 rear t-8 front"])
+  expect heading("POWER t-9").starts_with("OK 3 supply={expected} ")
 }

@@ -1,7 +1,8 @@
 // One train, and the rules for changing it. Other modules can't write its fields.
 import ./platform { Platform, Side }
+import ./power { Load, Watts }
 import ./refusal { Refusal }
-import ./vehicle { Centimeters, Coach, Destination, Kind, Name, OwnSide, Vehicle, own_side }
+import ./vehicle { Centimeters, Coach, Destination, Kind, Name, OwnSide, Switch, Vehicle, own_side }
 
 // A train's front is its leading end.
 pub type End = front | rear
@@ -101,6 +102,7 @@ pub type Control =
   | release(target: Target, side: Side)
   | lock(Target)
   | route(target: Target, destination: Destination)
+  | heat(target: Target, switch: Switch)
 
 pub fn Train.apply(edit self, control: Control) {
   match control {
@@ -110,6 +112,7 @@ pub fn Train.apply(edit self, control: Control) {
     :lock(target) => @lock(target)
     :route(target, destination) =>
       @edit_coaches(target, coach => { coach.destination = destination })
+    :heat(target, switch) => @edit_coaches(target, coach => { coach.heating = switch })
   }
 }
 
@@ -218,6 +221,21 @@ pub fn Train.destinations(self) -> Map<Destination, List<Int>> {
   }
 
   found
+}
+
+// ## Power
+
+// Only the strongest locomotive feeds the train.
+pub fn Train.supply(self) -> Watts {
+  var strongest: Watts = 0
+  for vehicle in @vehicles { strongest = max(strongest, vehicle.supply()) }
+
+  strongest
+}
+
+// Returns the power that each vehicle gets. It's worked out afresh, so it can't be out of date.
+pub fn Train.shares(self) -> List<Load> {
+  power.share(@supply(), @vehicles.map(each => each.demand()))
 }
 
 // ## Changes of formation

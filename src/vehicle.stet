@@ -1,9 +1,11 @@
 // One locomotive or coach. The ranges are generous for any real one.
 import ./platform { Side }
+import ./power { Load, Watts }
+
+const essential_watts = 2_000  // What any coach needs for its lights and controls.
 
 pub type Name = Text where is_word(it)
 pub type Centimeters = Int where 1 <= it <= 100_000
-pub type Watts = Int where 0 <= it <= 10_000_000
 pub type WattHours = Int where 1 <= it <= 10_000_000
 
 fn is_word(text: Str) -> Bool {
@@ -36,7 +38,15 @@ pub fn train_side(facing: Facing, own: OwnSide) -> Side {
   if own_side(facing, :left) == own { :left } else { :right }
 }
 
-pub data Coach { destination: Destination, heater: Watts, capacity: WattHours }
+pub type Switch = on | off
+
+pub data Coach {
+  destination: Destination,
+  heater: Watts,
+  capacity: WattHours,
+  heating: Switch = :on,
+}
+
 pub type Kind = locomotive(supply: Watts) | coach(Coach)
 
 pub data Vehicle {
@@ -50,4 +60,16 @@ pub data Vehicle {
 // Returns the same vehicle, as it's seen from its train's other end.
 pub fn Vehicle.turned(self) -> Vehicle {
   Vehicle { ..self, facing: if @facing is :forward { :backward } else { :forward } }
+}
+
+pub fn Vehicle.supply(self) -> Watts {
+  match @kind {
+    :locomotive(supply) => supply
+    :coach(_) => 0
+  }
+}
+
+pub fn Vehicle.demand(self) -> Load {
+  :coach(coach) = @kind else return Load {}
+  Load { essentials: essential_watts, heating: if coach.heating is :on { coach.heater } else { 0 } }
 }
