@@ -21,5 +21,9 @@ pub fn run(edit yard: Yard, command: Command) -> Text {
       yard.apply(id, control)
       "OK"
     }
+    :advance(minutes) => {
+      yard.advance(minutes)
+      "OK"
+    }
   }
 }

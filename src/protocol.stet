@@ -1,10 +1,12 @@
 // Parses a line into a request. README.md lists them.
+import ./battery { Battery, WattHours }
 import ./formation { Formation }
 import ./platform { Platform, Side }
 import ./power { Watts }
 import ./refusal { Refusal }
 import ./train { Control, End, Speed, Target }
-import ./vehicle { Centimeters, Coach, Destination, Kind, Name, Switch, WattHours }
+import ./vehicle { Centimeters, Coach, Destination, Kind, Name, Switch }
+import ./yard { Minutes }
 
 // How far a platform's end may be from the train's front, which covers the longest train.
 type Offset = Int where -100_000_000 <= it <= 100_000_000
@@ -26,6 +28,7 @@ pub type Command =
   | split(id: Formation, position: Int)
   | reverse(Formation)
   | control(id: Formation, control: Control)
+  | advance(Minutes)
 
 pub fn parse(line: [u8]) -> Request {
   text = line.utf8() else fail Refusal.unknown
@@ -36,7 +39,7 @@ pub fn parse(line: [u8]) -> Request {
       coach = Coach {
         destination: parse_destination(destination),
         heater: parse_watts(heater),
-        capacity: valid(WattHours.of(parse_number(capacity))),
+        battery: Battery(valid(WattHours.of(parse_number(capacity)))),
       }
 
       :command(:add(parse_name(name), parse_length(length), :coach(coach)))
@@ -53,6 +56,7 @@ pub fn parse(line: [u8]) -> Request {
     ["ROUTE", id, target, destination] =>
       to_train(id, :route(parse_target(target), parse_destination(destination)))
     ["HEAT", id, target, switch] => to_train(id, :heat(parse_target(target), parse_switch(switch)))
+    ["ADVANCE", minutes] => :command(:advance(valid(Minutes.of(parse_number(minutes)))))
     ["TRAINS"] => :query(:trains)
     ["FIND", name] => :query(:find(parse_name(name)))
     ["TRAIN", id] => :query(:train(parse_id(id)))
@@ -67,7 +71,7 @@ pub fn parse(line: [u8]) -> Request {
 fn is_verb(word: Str) -> Bool {
   word is "LOCO" | "COACH" | "REMOVE" | "TRAINS" | "FIND" | "TRAIN" | "COUPLE" | "SPLIT" | "REVERSE"
     | "SPEED" | "PLATFORM" | "RELEASE" | "LOCK" | "DOORS" | "ROUTE" | "DESTINATIONS" | "HEAT"
-    | "POWER"
+    | "POWER" | "ADVANCE"
 }
 
 fn to_train(id: Str, control: Control) -> Request { :command(:control(parse_id(id), control)) }

@@ -81,7 +81,9 @@ fn list_power(train: Train) -> Text {
   rows = vehicle_rows(train, (index, vehicle) => {
     :coach(coach) = vehicle.kind else return none
     share = shares[index]
-    "heater={coach.heating.name} essentials={share.essentials} heating={share.heating}"
+    watts = "essentials={share.essentials} heating={share.heating} charging={share.charging}"
+    battery = "battery={coach.battery.watt_hours()} capacity={coach.battery.capacity}"
+    "heater={coach.heating.name} {watts} {battery}"
   })
 
   wanted = train.vehicles.sum(vehicle => vehicle.demand().total())

@@ -58,6 +58,8 @@ test "a malformed request is told what's wrong" {
     ("RELEASE t-1 left", "arguments"),
     ("RELEASE t-1 left all", "bad_value"),
     ("HEAT t-1 all warm", "bad_value"),
+    ("ADVANCE 0", "bad_value"),
+    ("ADVANCE 1441", "bad_value"),
   ] {
     expect (line, ask(line)) == (line, "ERR {refusal}")
   }
@@ -320,4 +322,43 @@ test "the strongest of two locomotives feeds the train" {
   (second, expected) = each((50000, 60000), (60000, 60000), (70000, 70000))
   set_up(["LOCO vectron 1900 {second}", "COUPLE t-7 rear t-8 front"])
   expect heading("POWER t-9").starts_with("OK 3 supply={expected} ")
+}
+
+// ## Batteries
+
+test "a coach without a locomotive runs its battery down until it's flat" {
+  set_up_night_train()
+  set_up(["SPLIT t-7 2", "ADVANCE 90"])
+  expect readings("t-8", "battery") == [10000]
+  expect readings("t-9", "battery") == [7000, 7000]
+
+  set_up(["ADVANCE 1440"])
+  expect readings("t-9", "battery") == [0, 0]
+}
+
+test "a battery makes up only what a weak locomotive lacks" {
+  set_up(["LOCO shunter 1000 1500", "COACH sleeper 2600 Wien 30000 10000"])
+  set_up(["COUPLE t-1 rear t-2 front", "ADVANCE 60"])
+  expect readings("t-3", "battery") == [9500]
+}
+
+test "batteries charge from what the heaters leave, and stop when they're full" {
+  set_up_night_train()
+  set_up(["SPLIT t-7 2", "ADVANCE 180", "COUPLE t-8 rear t-9 front", "ADVANCE 60"])
+  expect readings("t-10", "battery") == [10000, 4000, 4000]
+
+  set_up(["HEAT t-10 4 off", "ADVANCE 60"])
+  expect ask_lines("POWER t-10") == [
+    "OK 3 supply=60000 wanted=66000 used=60000",
+    "2 sleeper heater=on essentials=2000 heating=30000 charging=0 battery=10000 capacity=10000",
+    "3 couchette heater=on essentials=2000 heating=20000 charging=2000 battery=6000 capacity=10000",
+    "4 seats heater=off essentials=2000 heating=0 charging=2000 battery=6000 capacity=10000",
+  ]
+
+  set_up(["HEAT t-10 all off", "ADVANCE 12"])
+  expect readings("t-10", "battery") == [10000, 7000, 7000]
+
+  set_up(["ADVANCE 1440"])
+  expect readings("t-10", "battery") == [10000, 10000, 10000]
+  expect readings("t-10", "charging") == [0, 0, 0]
 }

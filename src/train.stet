@@ -238,6 +238,13 @@ pub fn Train.shares(self) -> List<Load> {
   power.share(@supply(), @vehicles.map(each => each.demand()))
 }
 
+pub fn Train.pass_a_minute(edit self) {
+  shares = @shares()
+  for index, edit vehicle in @vehicles {
+    if edit vehicle.kind is :coach(coach) { coach.pass_a_minute(shares[index]) }
+  }
+}
+
 // ## Changes of formation
 
 // Returns the same train with its other end leading. Nothing moves, so doors may stay released.

@@ -1,4 +1,5 @@
 // One locomotive or coach. The ranges are generous for any real one.
+import ./battery { Battery }
 import ./platform { Side }
 import ./power { Load, Watts }
 
@@ -6,7 +7,6 @@ const essential_watts = 2_000  // What any coach needs for its lights and contro
 
 pub type Name = Text where is_word(it)
 pub type Centimeters = Int where 1 <= it <= 100_000
-pub type WattHours = Int where 1 <= it <= 10_000_000
 
 fn is_word(text: Str) -> Bool {
   1 <= text.size <= 64 and text.bytes.all(c => c is 'A'..='Z' | 'a'..='z' | '0'..='9' | '-' | '_')
@@ -40,11 +40,12 @@ pub fn train_side(facing: Facing, own: OwnSide) -> Side {
 
 pub type Switch = on | off
 
-pub data Coach {
-  destination: Destination,
-  heater: Watts,
-  capacity: WattHours,
-  heating: Switch = :on,
+pub data Coach { destination: Destination, heater: Watts, battery: Battery, heating: Switch = :on }
+
+// The battery makes up whatever the coach's share lacks for its essentials. It never heats.
+pub fn Coach.pass_a_minute(edit self, share: Load) {
+  @battery.charge_for_a_minute(share.charging)
+  @battery.drain_for_a_minute(essential_watts - share.essentials)
 }
 
 pub type Kind = locomotive(supply: Watts) | coach(Coach)
@@ -71,5 +72,9 @@ pub fn Vehicle.supply(self) -> Watts {
 
 pub fn Vehicle.demand(self) -> Load {
   :coach(coach) = @kind else return Load {}
-  Load { essentials: essential_watts, heating: if coach.heating is :on { coach.heater } else { 0 } }
+  Load {
+    essentials: essential_watts,
+    heating: if coach.heating is :on { coach.heater } else { 0 },
+    charging: coach.battery.demand(),
+  }
 }

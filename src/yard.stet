@@ -8,6 +8,9 @@ import ./vehicle { Centimeters, Kind, Name }
 // Every change works on a copy of the yard, and this quota keeps that quick.
 const max_vehicles = 1_000
 
+// Other callers wait while time is advanced, so one request covers a day at most.
+pub type Minutes = Int where 1 <= it <= 24 * 60
+
 pub type Yard {
   run: Name,
   last_serial: Int = 0,
@@ -73,6 +76,13 @@ pub fn Yard.remove(edit self, id: Formation) -> Train {
 pub fn Yard.apply(edit self, id: Formation, control: Control) {
   edit train = @trains.get(id) else fail Refusal.stale
   train.apply(control)
+}
+
+// Lets time pass for every train.
+pub fn Yard.advance(edit self, minutes: Minutes) {
+  for _, edit train in @trains {
+    for _ in 0..minutes { train.pass_a_minute() }
+  }
 }
 
 // ## Changes of formation
