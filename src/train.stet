@@ -213,8 +213,17 @@ fn Train.lock(edit self, target: Target) {
 
 // ## Destinations
 
+spec fn Train.is_bound_for(self, index: Int, place: Destination) -> Bool {
+  @vehicles.get(index)?.kind is some(:coach(coach)) and coach.destination == place
+}
+
 // Returns the indexes of the coaches that are bound for each destination, from the leading end.
 pub fn Train.destinations(self) -> Map<Destination, List<Int>> {
+  claim every place: Destination {
+    (result.get(place) else [])
+      == range_list(0, @vehicles.size).filter(i => @is_bound_for(i, place))
+  }
+
   var found = Map<Destination, List<Int>>()
   for index, vehicle in @vehicles {
     if vehicle.kind is :coach(coach) { found.get_or_insert(coach.destination, []).push(index) }
@@ -227,6 +236,11 @@ pub fn Train.destinations(self) -> Map<Destination, List<Int>> {
 
 // Only the strongest locomotive feeds the train.
 pub fn Train.supply(self) -> Watts {
+  claim result == 0 or @vehicles.any(each => each.kind == :locomotive(result))
+  claim every vehicle in @vehicles {
+    if vehicle.kind is :locomotive(watts) { watts <= result }
+  }
+
   var strongest: Watts = 0
   for vehicle in @vehicles { strongest = max(strongest, vehicle.supply()) }
 
@@ -235,10 +249,35 @@ pub fn Train.supply(self) -> Watts {
 
 // Returns the power that each vehicle gets. It's worked out afresh, so it can't be out of date.
 pub fn Train.shares(self) -> List<Load> {
+  claim result.size == @vehicles.size
+  claim result.sum(share => share.essentials + share.heating + share.charging) <= @supply()
+
+  // Nobody goes cold while a battery is charging.
+  claim if result.any(share => share.charging > 0) {
+    every i in 0..@vehicles.size {
+      if @vehicles[i].kind is :coach(coach) and coach.heating is :on {
+        result[i].heating == coach.heater
+      }
+    }
+  }
+
   power.share(@supply(), @vehicles.map(each => each.demand()))
 }
 
-pub fn Train.pass_a_minute(edit self) {
+// The power is shared again each minute, since a battery that fills leaves more for the others.
+pub fn Train.advance(edit self, minutes: Int) {
+  claim is_same_order(@vehicles, old @vehicles)
+
+  for _ in 0..minutes {
+    invariant is_same_order(@vehicles, old @vehicles)
+
+    @pass_a_minute()
+  }
+}
+
+fn Train.pass_a_minute(edit self) {
+  claim is_same_order(@vehicles, old @vehicles)
+
   shares = @shares()
   for index, edit vehicle in @vehicles {
     if edit vehicle.kind is :coach(coach) { coach.pass_a_minute(shares[index]) }

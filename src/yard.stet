@@ -80,9 +80,7 @@ pub fn Yard.apply(edit self, id: Formation, control: Control) {
 
 // Lets time pass for every train.
 pub fn Yard.advance(edit self, minutes: Minutes) {
-  for _, edit train in @trains {
-    for _ in 0..minutes { train.pass_a_minute() }
-  }
+  for _, edit train in @trains { train.advance(minutes) }
 }
 
 // ## Changes of formation
