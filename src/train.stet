@@ -16,6 +16,8 @@ pub type Train {
   pub readonly speed: Speed = 0,
   pub readonly platform: Platform? = none,
 }
+  // A train doesn't take a platform with it to its next stop.
+  claim @speed == 0 or @platform is none
   // Whoever steps out of an unlocked door steps from a standing train onto the platform.
   claim every i in 0..@vehicles.size {
     if @vehicles[i].released is some(door) {
@@ -286,12 +288,27 @@ fn Train.pass_a_minute(edit self) {
 
 // ## Changes of formation
 
+// Whether a renumbered vehicle has the platform outside the same doors as it had.
+spec fn stands_as_before(now: Train, index: Int, was: Train, old_index: Int) -> Bool {
+  vehicle = now.vehicles.get(index) else return false
+  old_vehicle = was.vehicles.get(old_index) else return false
+  platform = now.platform else return was.platform is none
+  old_platform = was.platform else return false
+  looks_onto(vehicle, :left, platform) == looks_onto(old_vehicle, :left, old_platform)
+    and lies_along(now.vehicles, index, platform)
+      == lies_along(was.vehicles, old_index, old_platform)
+}
+
 // Returns the same train with its other end leading. Nothing moves, so doors may stay released.
 pub fn Train.reversed(self) -> Train {
   claim succeeds == (@speed == 0)
   claim if succeeds { is_opposite_order(result.vehicles, @vehicles) }
   claim if succeeds {
     every name: Text { result.appearances(name) == @appearances(name) }
+  }
+
+  claim if succeeds {
+    every i in 0..@vehicles.size { stands_as_before(result, i, self, @vehicles.size - 1 - i) }
   }
 
   @check_standing()
@@ -318,6 +335,8 @@ proof fn spans_from_both_ends_meet(a: [Vehicle], b: [Vehicle], count: Int) {
 // Returns the train that's made by coupling one of this train's ends to one of another's. This
 // train's vehicles keep their facing. It takes a move to couple, so the result is at no platform.
 pub fn Train.coupled(self, end: End, other: Train, other_end: End) -> Train {
+  claim succeeds == (@speed == 0 and other.speed == 0 and @is_locked() and other.is_locked())
+  claim if succeeds { result.platform is none }
   claim if succeeds {
     is_joined(result.vehicles, @vehicles, end, other.vehicles, other_end)
   }
@@ -344,6 +363,13 @@ pub fn Train.coupled(self, end: End, other: Train, other_end: End) -> Train {
 // Returns the front and rear portions that are left by uncoupling behind a position.
 pub fn Train.split(self, position: Int) -> (Train, Train) {
   claim if succeeds { result.0.vehicles + result.1.vehicles == @vehicles }
+  claim if succeeds {
+    result.0.vehicles.size == position
+      and every i in 0..position { stands_as_before(result.0, i, self, i) }
+      and every i in position..@vehicles.size { stands_as_before(result.1, i - position, self, i) }
+  }
+
+  claim succeeds == (@speed == 0 and @is_locked() and 1 <= position < @vehicles.size)
 
   @check_standing()
   @check_locked()

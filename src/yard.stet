@@ -74,6 +74,11 @@ pub fn Yard.remove(edit self, id: Formation) -> Train {
 }
 
 pub fn Yard.apply(edit self, id: Formation, control: Control) {
+  claim if not (old @trains).has(id) { fails Refusal.stale }
+  claim every other: Formation {
+    other == id or @trains.get(other) == (old @trains).get(other)
+  }
+
   edit train = @trains.get(id) else fail Refusal.stale
   train.apply(control)
 }
