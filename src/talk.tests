@@ -1,4 +1,5 @@
 // Examples of each request, from the line that's sent to the reply that comes back.
+import ./model { Model }
 
 with SharedYard = shared_state.new(Yard("t"))
 
@@ -361,4 +362,16 @@ test "batteries charge from what the heaters leave, and stop when they're full" 
   set_up(["ADVANCE 1440"])
   expect readings("t-10", "battery") == [10000, 10000, 10000]
   expect readings("t-10", "charging") == [0, 0, 0]
+}
+
+// ## Everything together
+
+test "every reply and report agrees with a model that sees the yard from the ground" (seed: u64) {
+  var model = Model(seed)
+  for _ in 0..80 {
+    command = model.step()
+    for exchange in [command] + model.reports() {
+      expect (exchange.request, ask(exchange.request)) == (exchange.request, exchange.reply)
+    }
+  }
 }
