@@ -16,6 +16,8 @@ fn main() {
   socket = net.connect("127.0.0.1", port)
   var connection = listener.wrap_outgoing(socket.id(), 30s)
   fill_yard(edit connection)
+  run_longest_train(edit connection)
+  race_to_reverse(port, "t-2001", "OK t-2003")
 
   if exec.stop(server, :term, 10s) is not :exited(0) { panic("the server didn't stop cleanly") }
 }
@@ -42,4 +44,73 @@ fn fill_yard(edit connection: listener.Connection) {
   }
 
   exchange(edit connection, "LOCO one-too-many 2000 0", "ERR yard_full")
+}
+
+// Couples the whole yard into one train, and sends it each kind of request.
+fn run_longest_train(edit connection: listener.Connection) {
+  skip_listing(edit connection, "TRAINS", 1000)
+  exchange(edit connection, "ADVANCE 1440", "OK")
+
+  var id = 1
+  for coach in 2..=1000 {
+    exchange(edit connection, "COUPLE t-{id} rear t-{coach} rear", "OK t-{coach + 999}")
+    id = coach + 999
+  }
+
+  exchange(edit connection, "REVERSE t-1999", "OK t-2000")
+  exchange(edit connection, "FIND {longest_name(1)}", "OK t-2000")
+  for request in [
+    "PLATFORM t-2000 left -100000000 100000000",
+    "RELEASE t-2000 all left",
+    "HEAT t-2000 all off",
+    "ADVANCE 1440",
+    "HEAT t-2000 all on",
+  ] {
+    exchange(edit connection, request, "OK")
+  }
+
+  skip_listing(edit connection, "TRAINS", 1)
+  skip_listing(edit connection, "DOORS t-2000", 999)
+  skip_listing(edit connection, "DESTINATIONS t-2000", 999)
+  skip_listing(
+    edit connection,
+    "POWER t-2000",
+    999,
+    " supply=10000000 wanted=9991998000 used=9999990",
+  )
+
+  for request in [
+    "LOCK t-2000 all",
+    "ROUTE t-2000 all Wien",
+    "SPEED t-2000 1000",
+    "SPEED t-2000 0",
+  ] {
+    exchange(edit connection, request, "OK")
+  }
+
+  skip_listing(edit connection, "TRAIN t-2000", 1000, " length=100000000 speed=0 platform=none")
+  exchange(edit connection, "SPLIT t-2000 500", "OK t-2001 t-2002")
+  exchange(edit connection, "REMOVE t-2002", "OK")
+}
+
+// Checks a listing's first line, and reads past its rows.
+fn skip_listing(edit connection: listener.Connection, request: Str, rows: Int, facts: Str = "") {
+  exchange(edit connection, request, "OK {rows}{facts}")
+  for _ in 0..rows { _ = next_line(edit connection) }
+}
+
+// A hundred callers reverse the same formation at once, and only one may succeed.
+fn race_to_reverse(port: net.Port, id: Str, winning_reply: Str) {
+  var callers = List<net.Conn>()
+  for _ in 0..100 { callers.push(net.connect("127.0.0.1", port)) }
+  for caller in callers { caller.add("REVERSE {id}\n".bytes) }
+
+  replies = callers.map(caller => {
+    var connection = listener.wrap_outgoing(caller.id(), 30s)
+    next_line(edit connection)
+  })
+
+  if replies.filter(reply => reply != "ERR stale") != [winning_reply] {
+    panic("the race didn't have exactly one winner")
+  }
 }
