@@ -16,3 +16,18 @@ SPEC.md is a short brief, so these were decided without the owner.
 5. A battery is never below empty or above full.
 6. Every coach is reported under its own destination, and no other.
 7. A refused command changes nothing.
+
+## Other rules that a user would notice
+- Verbs, names and destinations are compared byte for byte, so `Wien` and `wien` are different places.
+- A blank line isn't a request, so it closes the connection.
+- Queries under an earlier formation are refused just as commands are, and an id that was never given out is `stale` too.
+- If a request has several faults, a malformed word is reported first, and then a stale id. `RELEASE` then checks the target, the standstill and the platform, in that order. `SPLIT` checks the standstill, the doors and then the position.
+- `RELEASE … all` succeeds if at least one coach is alongside, and leaves the others locked. Releasing or locking twice does no harm.
+- `LOCK`, `HEAT` and `ROUTE` for `all` succeed on a train with no coaches.
+- The leading end may change while doors are released, and the same doors stay released.
+- A train has one platform at most, and `PLATFORM` replaces it.
+- A train needs no locomotive to move, since it may be shunted, and traction takes none of the coaches' power.
+- `REMOVE` is for tidying up, so it works even on a train that's moving or has released doors.
+- A flat battery doesn't stop a coach from answering or obeying.
+- `TRAINS` lists the oldest formation first, and `DESTINATIONS` goes by each destination's first coach.
+- `POWER` rounds a battery's charge down to whole watt-hours.
