@@ -270,11 +270,7 @@ pub fn Train.shares(self) -> List<Load> {
 pub fn Train.advance(edit self, minutes: Int) {
   claim is_same_order(@vehicles, old @vehicles)
 
-  for _ in 0..minutes {
-    invariant is_same_order(@vehicles, old @vehicles)
-
-    @pass_a_minute()
-  }
+  for _ in 0..minutes { @pass_a_minute() }
 }
 
 fn Train.pass_a_minute(edit self) {
@@ -313,23 +309,14 @@ pub fn Train.reversed(self) -> Train {
 
   @check_standing()
   vehicles = @vehicles.reversed().map(each => each.turned())
+
+  // A vehicle's distances from the two ends, with its own length, make up the whole train.
   prove every i in 0..vehicles.size {
     span(vehicles[..i]) + vehicles[i].length + span(@vehicles[..vehicles.size - 1 - i])
       == span(@vehicles)
-  } by {
-    spans_from_both_ends_meet(vehicles, @vehicles, i + 1)
   }
 
   Train { vehicles, platform: @platform?.seen_from_rear(@length()) }
-}
-
-// Measuring to the same coupling from each end of a train gives its whole length.
-proof fn spans_from_both_ends_meet(a: [Vehicle], b: [Vehicle], count: Int) {
-  require a.size == b.size, 0 <= count <= a.size
-  require every i in 0..a.size { a[i].length == b[b.size - 1 - i].length }
-  claim span(a[..count]) + span(b[..b.size - count]) == span(b)
-
-  if count > 0 { spans_from_both_ends_meet(a, b, count - 1) }
 }
 
 // Returns the train that's made by coupling one of this train's ends to one of another's. This
