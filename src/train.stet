@@ -2,6 +2,10 @@
 import ./platform { Platform, Side }
 import ./power { Load, Watts }
 import ./refusal { Refusal }
+import ./train_spec {
+  has_obeyed, is_all_locked, must_obey, is_joined, is_opposite_order, is_same_order, lies_along,
+  looks_onto, span, stands_as_before,
+}
 import ./vehicle { Centimeters, Coach, Destination, Kind, Name, OwnSide, Switch, Vehicle, own_side }
 
 // A train's front is its leading end.
@@ -27,20 +31,8 @@ pub type Train {
         and lies_along(@vehicles, i, platform)
     }
   }
-
-// These two say again where a door is, so that the claims don't rely on the code's own geometry.
-spec fn looks_onto(vehicle: Vehicle, door: OwnSide, platform: Platform) -> Bool {
-  is_on_trains_left = (door is :left) == (vehicle.facing is :forward)
-  is_on_trains_left == (platform.side is :left)
-}
-
-spec fn lies_along(vehicles: [Vehicle], index: Int, platform: Platform) -> Bool {
-  0 <= index < vehicles.size
-    and platform.from <= span(vehicles[..index])
-    and span(vehicles[..index]) + vehicles[index].length <= platform.to
-}
-
-spec fn span(vehicles: [Vehicle]) -> Int { vehicles.sum(each => each.length) }
+  // DOORS lists only coaches, so an unlocked door on a locomotive would go unseen.
+  claim every vehicle in @vehicles { vehicle.released is none or vehicle.kind is :coach(_) }
 
 // Returns a train of one new vehicle.
 pub fn Train.new(name: Name, length: Centimeters, kind: Kind) -> Train {
@@ -58,40 +50,6 @@ pub spec fn Train.appearances(self, name: Text) -> Int {
   @vehicles.count(each => each.name == name)
 }
 
-// Whether both lists have the same vehicles in the same positions, facing the same ways.
-pub spec fn is_same_order(a: [Vehicle], b: [Vehicle]) -> Bool {
-  a.size == b.size
-    and every i in 0..a.size { a[i].name == b[i].name and a[i].facing == b[i].facing }
-}
-
-// Whether one list is the other, as it's seen from the opposite end.
-pub spec fn is_opposite_order(a: [Vehicle], b: [Vehicle]) -> Bool {
-  a.size == b.size and every i in 0..a.size {
-    a[i].name == b[b.size - 1 - i].name and a[i].facing != b[b.size - 1 - i].facing
-  }
-}
-
-// Whether `whole` is `own`, with `other_end` of `other` attached to its `end`.
-pub spec fn is_joined(
-  whole: [Vehicle],
-  own: [Vehicle],
-  end: End,
-  other: [Vehicle],
-  other_end: End,
-) -> Bool {
-  if whole.size != own.size + other.size { return false }
-  match (end, other_end) {
-    (:rear, :front) =>
-      is_same_order(whole[..own.size], own) and is_same_order(whole[own.size..], other)
-    (:rear, :rear) =>
-      is_same_order(whole[..own.size], own) and is_opposite_order(whole[own.size..], other)
-    (:front, :rear) =>
-      is_same_order(whole[..other.size], other) and is_same_order(whole[other.size..], own)
-    (:front, :front) =>
-      is_opposite_order(whole[..other.size], other) and is_same_order(whole[other.size..], own)
-  }
-}
-
 // ## Controls
 
 // Which coaches a command is for.
@@ -107,6 +65,16 @@ pub type Control =
   | heat(target: Target, switch: Switch)
 
 pub fn Train.apply(edit self, control: Control) {
+  claim succeeds == must_obey(old self, control)
+  claim if succeeds { has_obeyed(self, old self, control) } else { self == old self }
+
+  // Whatever state a train is in, its crew can stop it and lock it.
+  claim if control is :set_speed(0) { succeeds and @speed == 0 }
+  claim if control is :lock(:all) { succeeds and is_all_locked(self) }
+
+  // A driver who is allowed to move off has no unlocked door behind them.
+  claim if succeeds and control is :set_speed(speed) and speed > 0 { is_all_locked(self) }
+
   match control {
     :set_speed(speed) => @set_speed(speed)
     :set_platform(platform) => @set_platform(platform)
@@ -283,17 +251,6 @@ fn Train.pass_a_minute(edit self) {
 }
 
 // ## Changes of formation
-
-// Whether a renumbered vehicle has the platform outside the same doors as it had.
-spec fn stands_as_before(now: Train, index: Int, was: Train, old_index: Int) -> Bool {
-  vehicle = now.vehicles.get(index) else return false
-  old_vehicle = was.vehicles.get(old_index) else return false
-  platform = now.platform else return was.platform is none
-  old_platform = was.platform else return false
-  looks_onto(vehicle, :left, platform) == looks_onto(old_vehicle, :left, old_platform)
-    and lies_along(now.vehicles, index, platform)
-      == lies_along(was.vehicles, old_index, old_platform)
-}
 
 // Returns the same train with its other end leading. Nothing moves, so doors may stay released.
 pub fn Train.reversed(self) -> Train {

@@ -2,7 +2,8 @@
 // some of its edits, so call it on a draft.
 import ./formation { Formation }
 import ./refusal { Refusal }
-import ./train { Control, End, Train, is_joined, is_opposite_order, is_same_order }
+import ./train { Control, End, Train }
+import ./train_spec { has_obeyed, must_obey, is_joined, is_opposite_order, is_same_order }
 import ./vehicle { Centimeters, Kind, Name }
 
 // Every change works on a copy of the yard, and this quota keeps that quick.
@@ -75,6 +76,8 @@ pub fn Yard.remove(edit self, id: Formation) -> Train {
 
 pub fn Yard.apply(edit self, id: Formation, control: Control) {
   claim if not (old @trains).has(id) { fails Refusal.stale }
+  claim succeeds == ((old @trains).get(id) is some(was) and must_obey(was, control))
+  claim if succeeds { has_obeyed(@trains[id], (old @trains)[id], control) }
   claim every other: Formation {
     other == id or @trains.get(other) == (old @trains).get(other)
   }

@@ -1,0 +1,137 @@
+// The terms that the claims about a train are written in. They call none of the code that they
+// judge, so that one slip can't change both.
+import ./platform { Platform }
+import ./train { Control, End, Target, Train }
+import ./vehicle { Coach, OwnSide, Vehicle }
+
+// ## Doors
+
+// These two say again where a door is, so that the claims don't rely on the code's own geometry.
+pub spec fn looks_onto(vehicle: Vehicle, door: OwnSide, platform: Platform) -> Bool {
+  is_on_trains_left = (door is :left) == (vehicle.facing is :forward)
+  is_on_trains_left == (platform.side is :left)
+}
+
+pub spec fn lies_along(vehicles: [Vehicle], index: Int, platform: Platform) -> Bool {
+  0 <= index < vehicles.size
+    and platform.from <= span(vehicles[..index])
+    and span(vehicles[..index]) + vehicles[index].length <= platform.to
+}
+
+pub spec fn span(vehicles: [Vehicle]) -> Int { vehicles.sum(each => each.length) }
+
+pub spec fn is_all_locked(train: Train) -> Bool {
+  every vehicle in train.vehicles { vehicle.released is none }
+}
+
+pub spec fn stands_locked(train: Train) -> Bool { train.speed == 0 and is_all_locked(train) }
+
+// ## Controls
+
+// Whether the vehicle at an index is one of the coaches that a target means.
+pub spec fn is_addressed(train: Train, target: Target, index: Int) -> Bool {
+  train.vehicles.get(index)?.kind is some(:coach(_)) and match target {
+    :all => true
+    :position(position) => index == position - 1
+  }
+}
+
+// Whether a train has to carry out a control. It has to refuse any other.
+pub spec fn must_obey(train: Train, control: Control) -> Bool {
+  match control {
+    :set_speed(speed) => speed == 0 or is_all_locked(train)
+    :set_platform(_) => stands_locked(train)
+    :release(target, side) => train.speed == 0
+      and train.platform is some(platform)
+      and platform.side == side
+      and any i in 0..train.vehicles.size {
+        is_addressed(train, target, i) and lies_along(train.vehicles, i, platform)
+      }
+    :lock(target) | :route(target, _) | :heat(target, _) => match target {
+      :all => true
+      :position(position) => is_addressed(train, target, position - 1)
+    }
+  }
+}
+
+// Whether a train has done all that a control asked for, and nothing else.
+pub spec fn has_obeyed(now: Train, was: Train, control: Control) -> Bool {
+  is_recorded = match control {
+    :set_speed(speed) => now.speed == speed
+      and if speed == 0 { now.platform == was.platform } else { now.platform is none }
+    :set_platform(platform) => now.speed == was.speed and now.platform == platform
+    else => now.speed == was.speed and now.platform == was.platform
+  }
+
+  is_recorded
+    and now.vehicles.size == was.vehicles.size
+    and every i in 0..now.vehicles.size { vehicle_has_obeyed(now.vehicles[i], was, i, control) }
+}
+
+spec fn vehicle_has_obeyed(now: Vehicle, train: Train, index: Int, control: Control) -> Bool {
+  was = train.vehicles.get(index) else return false
+  :coach(coach) = was.kind else return now == was
+  match control {
+    :release(target, _) if is_addressed(train, target, index) => if train.platform is some(platform)
+        and lies_along(train.vehicles, index, platform) {
+      now.released is some(door)
+        and looks_onto(was, door, platform)
+        and now == Vehicle { ..was, released: door }
+    } else {
+      now == was
+    }
+    :lock(target) if is_addressed(train, target, index) => now == Vehicle { ..was, released: none }
+    :route(target, destination) if is_addressed(train, target, index) => now
+      == Vehicle { ..was, kind: :coach(Coach { ..coach, destination }) }
+    :heat(target, heating) if is_addressed(train, target, index) => now
+      == Vehicle { ..was, kind: :coach(Coach { ..coach, heating }) }
+    else => now == was
+  }
+}
+
+// ## Changes of formation
+
+// Whether both lists have the same vehicles in the same positions, facing the same ways.
+pub spec fn is_same_order(a: [Vehicle], b: [Vehicle]) -> Bool {
+  a.size == b.size
+    and every i in 0..a.size { a[i].name == b[i].name and a[i].facing == b[i].facing }
+}
+
+// Whether one list is the other, as it's seen from the opposite end.
+pub spec fn is_opposite_order(a: [Vehicle], b: [Vehicle]) -> Bool {
+  a.size == b.size and every i in 0..a.size {
+    a[i].name == b[b.size - 1 - i].name and a[i].facing != b[b.size - 1 - i].facing
+  }
+}
+
+// Whether `whole` is `own`, with `other_end` of `other` attached to its `end`.
+pub spec fn is_joined(
+  whole: [Vehicle],
+  own: [Vehicle],
+  end: End,
+  other: [Vehicle],
+  other_end: End,
+) -> Bool {
+  if whole.size != own.size + other.size { return false }
+  match (end, other_end) {
+    (:rear, :front) =>
+      is_same_order(whole[..own.size], own) and is_same_order(whole[own.size..], other)
+    (:rear, :rear) =>
+      is_same_order(whole[..own.size], own) and is_opposite_order(whole[own.size..], other)
+    (:front, :rear) =>
+      is_same_order(whole[..other.size], other) and is_same_order(whole[other.size..], own)
+    (:front, :front) =>
+      is_opposite_order(whole[..other.size], other) and is_same_order(whole[other.size..], own)
+  }
+}
+
+// Whether a renumbered vehicle has the platform outside the same doors as it had.
+pub spec fn stands_as_before(now: Train, index: Int, was: Train, old_index: Int) -> Bool {
+  vehicle = now.vehicles.get(index) else return false
+  old_vehicle = was.vehicles.get(old_index) else return false
+  platform = now.platform else return was.platform is none
+  old_platform = was.platform else return false
+  looks_onto(vehicle, :left, platform) == looks_onto(old_vehicle, :left, old_platform)
+    and lies_along(now.vehicles, index, platform)
+      == lies_along(was.vehicles, old_index, old_platform)
+}
