@@ -3,8 +3,8 @@ import ./platform { Platform, Side }
 import ./power { Load, Watts }
 import ./refusal { Refusal }
 import ./train_spec {
-  has_obeyed, is_all_locked, must_obey, is_joined, is_opposite_order, is_same_order, lies_along,
-  looks_onto, span, stands_as_before,
+  can_split, has_obeyed, is_all_locked, is_coupling, is_reversal, is_same_order, is_split,
+  lies_along, looks_onto, must_obey, span, stands_locked,
 }
 import ./vehicle { Centimeters, Coach, Destination, Kind, Name, OwnSide, Switch, Vehicle, own_side }
 
@@ -255,13 +255,9 @@ fn Train.pass_a_minute(edit self) {
 // Returns the same train with its other end leading. Nothing moves, so doors may stay released.
 pub fn Train.reversed(self) -> Train {
   claim succeeds == (@speed == 0)
-  claim if succeeds { is_opposite_order(result.vehicles, @vehicles) }
+  claim if succeeds { is_reversal(result, self) }
   claim if succeeds {
     every name: Text { result.appearances(name) == @appearances(name) }
-  }
-
-  claim if succeeds {
-    every i in 0..@vehicles.size { stands_as_before(result, i, self, @vehicles.size - 1 - i) }
   }
 
   @check_standing()
@@ -279,12 +275,8 @@ pub fn Train.reversed(self) -> Train {
 // Returns the train that's made by coupling one of this train's ends to one of another's. This
 // train's vehicles keep their facing. It takes a move to couple, so the result is at no platform.
 pub fn Train.coupled(self, end: End, other: Train, other_end: End) -> Train {
-  claim succeeds == (@speed == 0 and other.speed == 0 and @is_locked() and other.is_locked())
-  claim if succeeds { result.platform is none }
-  claim if succeeds {
-    is_joined(result.vehicles, @vehicles, end, other.vehicles, other_end)
-  }
-
+  claim succeeds == (stands_locked(self) and stands_locked(other))
+  claim if succeeds { is_coupling(result, self, end, other, other_end) }
   claim if succeeds {
     every name: Text {
       result.appearances(name) == @appearances(name) + other.appearances(name)
@@ -306,14 +298,8 @@ pub fn Train.coupled(self, end: End, other: Train, other_end: End) -> Train {
 
 // Returns the front and rear portions that are left by uncoupling behind a position.
 pub fn Train.split(self, position: Int) -> (Train, Train) {
-  claim if succeeds { result.0.vehicles + result.1.vehicles == @vehicles }
-  claim if succeeds {
-    result.0.vehicles.size == position
-      and every i in 0..position { stands_as_before(result.0, i, self, i) }
-      and every i in position..@vehicles.size { stands_as_before(result.1, i - position, self, i) }
-  }
-
-  claim succeeds == (@speed == 0 and @is_locked() and 1 <= position < @vehicles.size)
+  claim succeeds == can_split(self, position)
+  claim if succeeds { is_split(result.0, result.1, self, position) }
 
   @check_standing()
   @check_locked()

@@ -97,15 +97,17 @@ pub spec fn is_same_order(a: [Vehicle], b: [Vehicle]) -> Bool {
     and every i in 0..a.size { a[i].name == b[i].name and a[i].facing == b[i].facing }
 }
 
-// Whether one list is the other, as it's seen from the opposite end.
-pub spec fn is_opposite_order(a: [Vehicle], b: [Vehicle]) -> Bool {
+// Whether one list is the other, as it's seen from the opposite end. A released door is kept by the
+// vehicle's own side, so only the facing differs.
+spec fn is_opposite_order(a: [Vehicle], b: [Vehicle]) -> Bool {
   a.size == b.size and every i in 0..a.size {
-    a[i].name == b[b.size - 1 - i].name and a[i].facing != b[b.size - 1 - i].facing
+    was = b[b.size - 1 - i]
+    a[i].facing != was.facing and a[i] == Vehicle { ..was, facing: a[i].facing }
   }
 }
 
 // Whether `whole` is `own`, with `other_end` of `other` attached to its `end`.
-pub spec fn is_joined(
+spec fn is_joined(
   whole: [Vehicle],
   own: [Vehicle],
   end: End,
@@ -114,19 +116,15 @@ pub spec fn is_joined(
 ) -> Bool {
   if whole.size != own.size + other.size { return false }
   match (end, other_end) {
-    (:rear, :front) =>
-      is_same_order(whole[..own.size], own) and is_same_order(whole[own.size..], other)
-    (:rear, :rear) =>
-      is_same_order(whole[..own.size], own) and is_opposite_order(whole[own.size..], other)
-    (:front, :rear) =>
-      is_same_order(whole[..other.size], other) and is_same_order(whole[other.size..], own)
-    (:front, :front) =>
-      is_opposite_order(whole[..other.size], other) and is_same_order(whole[other.size..], own)
+    (:rear, :front) => whole == own + other
+    (:rear, :rear) => whole[..own.size] == own and is_opposite_order(whole[own.size..], other)
+    (:front, :rear) => whole == other + own
+    (:front, :front) => is_opposite_order(whole[..other.size], other) and whole[other.size..] == own
   }
 }
 
 // Whether a renumbered vehicle has the platform outside the same doors as it had.
-pub spec fn stands_as_before(now: Train, index: Int, was: Train, old_index: Int) -> Bool {
+spec fn stands_as_before(now: Train, index: Int, was: Train, old_index: Int) -> Bool {
   vehicle = now.vehicles.get(index) else return false
   old_vehicle = was.vehicles.get(old_index) else return false
   platform = now.platform else return was.platform is none
@@ -134,4 +132,32 @@ pub spec fn stands_as_before(now: Train, index: Int, was: Train, old_index: Int)
   looks_onto(vehicle, :left, platform) == looks_onto(old_vehicle, :left, old_platform)
     and lies_along(now.vehicles, index, platform)
       == lies_along(was.vehicles, old_index, old_platform)
+}
+
+// Whether `now` is `was` with its other end leading, and nothing else has changed.
+pub spec fn is_reversal(now: Train, was: Train) -> Bool {
+  now.speed == 0
+    and is_opposite_order(now.vehicles, was.vehicles)
+    and every i in 0..was.vehicles.size { stands_as_before(now, i, was, was.vehicles.size - 1 - i) }
+}
+
+// Whether `front` and `rear` are `was`, uncoupled behind a position, and nothing else has changed.
+pub spec fn is_split(front: Train, rear: Train, was: Train, position: Int) -> Bool {
+  front.speed == 0
+    and rear.speed == 0
+    and front.vehicles.size == position
+    and front.vehicles + rear.vehicles == was.vehicles
+    and every i in 0..position { stands_as_before(front, i, was, i) }
+    and every i in position..was.vehicles.size { stands_as_before(rear, i - position, was, i) }
+}
+
+// Whether `now` is the standing train, at no platform, that's made by coupling those two ends.
+pub spec fn is_coupling(now: Train, own: Train, end: End, other: Train, other_end: End) -> Bool {
+  now.speed == 0
+    and now.platform is none
+    and is_joined(now.vehicles, own.vehicles, end, other.vehicles, other_end)
+}
+
+pub spec fn can_split(train: Train, position: Int) -> Bool {
+  stands_locked(train) and 1 <= position < train.vehicles.size
 }

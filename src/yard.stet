@@ -3,7 +3,7 @@
 import ./formation { Formation }
 import ./refusal { Refusal }
 import ./train { Control, End, Train }
-import ./train_spec { has_obeyed, must_obey, is_joined, is_opposite_order, is_same_order }
+import ./train_spec { has_obeyed, is_coupling, is_reversal, is_same_order, is_split, must_obey }
 import ./vehicle { Centimeters, Kind, Name }
 
 // Every change works on a copy of the yard, and this quota keeps that quick.
@@ -114,13 +114,7 @@ pub fn Yard.couple(
 
   claim if succeeds { has_same_vehicles(self, old self) }
   claim if succeeds {
-    is_joined(
-      @trains[result].vehicles,
-      (old @trains)[id].vehicles,
-      end,
-      (old @trains)[other_id].vehicles,
-      other_end,
-    )
+    is_coupling(@trains[result], (old @trains)[id], end, (old @trains)[other_id], other_end)
   }
 
   train = @remove(id)
@@ -136,7 +130,7 @@ pub fn Yard.split(edit self, id: Formation, position: Int) -> (Formation, Format
   }
 
   claim if succeeds {
-    @trains[result.0].vehicles + @trains[result.1].vehicles == (old @trains)[id].vehicles
+    is_split(@trains[result.0], @trains[result.1], (old @trains)[id], position)
   }
 
   (front, rear) = @remove(id).split(position)
@@ -148,9 +142,7 @@ pub fn Yard.reverse(edit self, id: Formation) -> Formation {
     is_retired(id, old self, self) and has_same_vehicles(self, old self)
   }
 
-  claim if succeeds {
-    is_opposite_order(@trains[result].vehicles, (old @trains)[id].vehicles)
-  }
+  claim if succeeds { is_reversal(@trains[result], (old @trains)[id]) }
 
   @register(@remove(id).reversed())
 }
