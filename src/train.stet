@@ -3,8 +3,8 @@ import ./platform { Platform, Side }
 import ./power { Load, Watts }
 import ./refusal { Refusal }
 import ./train_spec {
-  can_split, has_obeyed, is_all_locked, is_coupling, is_reversal, is_same_order, is_split,
-  lies_along, looks_onto, must_obey, span, stands_locked,
+  can_split, has_obeyed, has_waited, is_all_locked, is_coupling, is_reversal, is_split, lies_along,
+  looks_onto, must_obey, span, stands_locked,
 }
 import ./vehicle { Centimeters, Coach, Destination, Kind, Name, OwnSide, Switch, Vehicle, own_side }
 
@@ -236,13 +236,13 @@ pub fn Train.shares(self) -> List<Load> {
 
 // The power is shared again each minute, since a battery that fills leaves more for the others.
 pub fn Train.advance(edit self, minutes: Int) {
-  claim is_same_order(@vehicles, old @vehicles)
+  claim has_waited(self, old self)
 
   for _ in 0..minutes { @pass_a_minute() }
 }
 
 fn Train.pass_a_minute(edit self) {
-  claim is_same_order(@vehicles, old @vehicles)
+  claim has_waited(self, old self)
 
   shares = @shares()
   for index, edit vehicle in @vehicles {

@@ -89,6 +89,22 @@ spec fn vehicle_has_obeyed(now: Vehicle, train: Train, index: Int, control: Cont
   }
 }
 
+// ## Time
+
+// Whether nothing about a train has changed but the charge in its batteries.
+pub spec fn has_waited(now: Train, was: Train) -> Bool {
+  now.speed == was.speed
+    and now.platform == was.platform
+    and now.vehicles.size == was.vehicles.size
+    and every i in 0..now.vehicles.size { is_same_but_for_charge(now.vehicles[i], was.vehicles[i]) }
+}
+
+spec fn is_same_but_for_charge(now: Vehicle, was: Vehicle) -> Bool {
+  (:coach(coach), :coach(old_coach)) = (now.kind, was.kind) else return now == was
+  coach.battery.capacity == old_coach.battery.capacity
+    and now == Vehicle { ..was, kind: :coach(Coach { ..old_coach, battery: coach.battery }) }
+}
+
 // ## Changes of formation
 
 // Whether both lists have the same vehicles in the same positions, facing the same ways.

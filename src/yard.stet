@@ -3,8 +3,12 @@
 import ./formation { Formation }
 import ./refusal { Refusal }
 import ./train { Control, End, Train }
-import ./train_spec { has_obeyed, is_coupling, is_reversal, is_same_order, is_split, must_obey }
+import ./train_spec { is_same_order }
 import ./vehicle { Centimeters, Kind, Name }
+import ./yard_spec {
+  has_added, has_advanced, has_applied, has_coupled, has_replaced, has_reversed, has_split,
+  must_add, must_apply, must_couple, must_reverse, must_split,
+}
 
 // Every change works on a copy of the yard, and this quota keeps that quick.
 const max_vehicles = 1_000
@@ -36,7 +40,11 @@ spec fn appearances(trains: Map<Formation, Train>, name: Text) -> Int {
 pub fn Yard.new(run: Name) -> Yard { Yard { run } }
 
 pub fn Yard.train(self, id: Formation) -> read Train {
-  claim succeeds == @trains.has(id)
+  claim if @trains.get(id) is some(train) {
+    succeeds and result == train
+  } else {
+    fails Refusal.stale
+  }
 
   @trains.get(id) else fail Refusal.stale
 }
@@ -57,6 +65,8 @@ pub fn Yard.formation_with(self, name: Name) -> Formation? {
 
 // Adds a vehicle as a train of its own.
 pub fn Yard.add(edit self, name: Name, length: Centimeters, kind: Kind) -> Formation {
+  claim succeeds == must_add(old self, name)
+  claim if succeeds { has_added(self, old self, name, length, kind, result) }
   claim if succeeds { appearances(@trains, name) == 1 }
   claim every other: Text {
     other == name or appearances(@trains, other) == appearances(old @trains, other)
@@ -70,17 +80,16 @@ pub fn Yard.add(edit self, name: Name, length: Centimeters, kind: Kind) -> Forma
 // Takes a whole train out of the yard.
 pub fn Yard.remove(edit self, id: Formation) -> Train {
   claim succeeds == (old @trains).has(id) and not @trains.has(id)
+  claim if succeeds { has_replaced(self, old self, [id], []) }
 
   @trains.swap_remove(id) else fail Refusal.stale
 }
 
 pub fn Yard.apply(edit self, id: Formation, control: Control) {
   claim if not (old @trains).has(id) { fails Refusal.stale }
-  claim succeeds == ((old @trains).get(id) is some(was) and must_obey(was, control))
-  claim if succeeds { has_obeyed(@trains[id], (old @trains)[id], control) }
-  claim every other: Formation {
-    other == id or @trains.get(other) == (old @trains).get(other)
-  }
+  claim succeeds == must_apply(old self, id, control)
+  claim if succeeds { has_applied(self, old self, id, control) }
+  claim if fails { @trains == old @trains }
 
   edit train = @trains.get(id) else fail Refusal.stale
   train.apply(control)
@@ -88,14 +97,12 @@ pub fn Yard.apply(edit self, id: Formation, control: Control) {
 
 // Lets time pass for every train.
 pub fn Yard.advance(edit self, minutes: Minutes) {
+  claim has_advanced(self, old self)
+
   for _, edit train in @trains { train.advance(minutes) }
 }
 
 // ## Changes of formation
-
-spec fn is_retired(id: Formation, before: Yard, after: Yard) -> Bool {
-  before.trains.has(id) and not after.trains.has(id)
-}
 
 spec fn has_same_vehicles(a: Yard, b: Yard) -> Bool {
   every name: Text { appearances(a.trains, name) == appearances(b.trains, name) }
@@ -108,14 +115,12 @@ pub fn Yard.couple(
   other_id: Formation,
   other_end: End,
 ) -> Formation {
+  claim succeeds == must_couple(old self, id, other_id)
   claim if succeeds {
-    is_retired(id, old self, self) and is_retired(other_id, old self, self)
+    has_coupled(self, old self, id, end, other_id, other_end, result)
   }
 
   claim if succeeds { has_same_vehicles(self, old self) }
-  claim if succeeds {
-    is_coupling(@trains[result], (old @trains)[id], end, (old @trains)[other_id], other_end)
-  }
 
   train = @remove(id)
   if other_id == id { fail Refusal.same_train }
@@ -125,24 +130,18 @@ pub fn Yard.couple(
 
 // Returns the front portion's id, and then the rear's.
 pub fn Yard.split(edit self, id: Formation, position: Int) -> (Formation, Formation) {
-  claim if succeeds {
-    is_retired(id, old self, self) and has_same_vehicles(self, old self)
-  }
-
-  claim if succeeds {
-    is_split(@trains[result.0], @trains[result.1], (old @trains)[id], position)
-  }
+  claim succeeds == must_split(old self, id, position)
+  claim if succeeds { has_split(self, old self, id, position, result) }
+  claim if succeeds { has_same_vehicles(self, old self) }
 
   (front, rear) = @remove(id).split(position)
   (@register(front), @register(rear))
 }
 
 pub fn Yard.reverse(edit self, id: Formation) -> Formation {
-  claim if succeeds {
-    is_retired(id, old self, self) and has_same_vehicles(self, old self)
-  }
-
-  claim if succeeds { is_reversal(@trains[result], (old @trains)[id]) }
+  claim succeeds == must_reverse(old self, id)
+  claim if succeeds { has_reversed(self, old self, id, result) }
+  claim if succeeds { has_same_vehicles(self, old self) }
 
   @register(@remove(id).reversed())
 }

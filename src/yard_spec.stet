@@ -1,0 +1,121 @@
+// The terms that the claims about the yard are written in: when each command has to be accepted,
+// and all that it then does. They call none of the code that they judge.
+import ./formation { Formation }
+import ./train { Control, End }
+import ./train_spec {
+  can_split, has_obeyed, has_waited, is_coupling, is_reversal, is_split, must_obey, stands_locked,
+}
+import ./vehicle { Centimeters, Kind, Name, Vehicle }
+import ./yard { Yard }
+
+// Whether just those ids were retired, just those were given out, and no other train has changed.
+pub spec fn has_replaced(now: Yard, was: Yard, retired: [Formation], made: [Formation]) -> Bool {
+  every id in retired { was.trains.has(id) and not now.trains.has(id) }
+    and every id in made { now.trains.has(id) and not was.trains.has(id) }
+    and every id: Formation {
+      retired.has(id) or made.has(id) or now.trains.get(id) == was.trains.get(id)
+    }
+}
+
+// ## LOCO and COACH
+
+pub spec fn must_add(yard: Yard, name: Name) -> Bool {
+  yard.trains.values().sum(train => train.vehicles.size) < 1_000 and every _, train in yard.trains {
+    every vehicle in train.vehicles { vehicle.name != name }
+  }
+}
+
+pub spec fn has_added(
+  now: Yard,
+  was: Yard,
+  name: Name,
+  length: Centimeters,
+  kind: Kind,
+  made: Formation,
+) -> Bool {
+  train = now.trains.get(made) else return false
+  has_replaced(now, was, [], [made])
+    and train.vehicles == [Vehicle { name, length, kind, facing: :forward, released: none }]
+    and train.speed == 0
+    and train.platform is none
+}
+
+// ## SPEED, PLATFORM, RELEASE, LOCK, ROUTE and HEAT
+
+pub spec fn must_apply(yard: Yard, id: Formation, control: Control) -> Bool {
+  yard.trains.get(id) is some(train) and must_obey(train, control)
+}
+
+pub spec fn has_applied(now: Yard, was: Yard, id: Formation, control: Control) -> Bool {
+  train = now.trains.get(id) else return false
+  old_train = was.trains.get(id) else return false
+  has_obeyed(train, old_train, control) and every other: Formation {
+    other == id or now.trains.get(other) == was.trains.get(other)
+  }
+}
+
+// ## ADVANCE
+
+pub spec fn has_advanced(now: Yard, was: Yard) -> Bool {
+  every id: Formation {
+    if was.trains.get(id) is some(old_train) {
+      now.trains.get(id) is some(train) and has_waited(train, old_train)
+    } else {
+      not now.trains.has(id)
+    }
+  }
+}
+
+// ## COUPLE
+
+pub spec fn must_couple(yard: Yard, id: Formation, other_id: Formation) -> Bool {
+  own = yard.trains.get(id) else return false
+  other = yard.trains.get(other_id) else return false
+  id != other_id and stands_locked(own) and stands_locked(other)
+}
+
+pub spec fn has_coupled(
+  now: Yard,
+  was: Yard,
+  id: Formation,
+  end: End,
+  other_id: Formation,
+  other_end: End,
+  made: Formation,
+) -> Bool {
+  own = was.trains.get(id) else return false
+  other = was.trains.get(other_id) else return false
+  whole = now.trains.get(made) else return false
+  has_replaced(now, was, [id, other_id], [made]) and is_coupling(whole, own, end, other, other_end)
+}
+
+// ## SPLIT
+
+pub spec fn must_split(yard: Yard, id: Formation, position: Int) -> Bool {
+  yard.trains.get(id) is some(train) and can_split(train, position)
+}
+
+pub spec fn has_split(
+  now: Yard,
+  was: Yard,
+  id: Formation,
+  position: Int,
+  made: (Formation, Formation),
+) -> Bool {
+  whole = was.trains.get(id) else return false
+  front = now.trains.get(made.0) else return false
+  rear = now.trains.get(made.1) else return false
+  has_replaced(now, was, [id], [made.0, made.1]) and is_split(front, rear, whole, position)
+}
+
+// ## REVERSE
+
+pub spec fn must_reverse(yard: Yard, id: Formation) -> Bool {
+  yard.trains.get(id) is some(train) and train.speed == 0
+}
+
+pub spec fn has_reversed(now: Yard, was: Yard, id: Formation, made: Formation) -> Bool {
+  old_train = was.trains.get(id) else return false
+  train = now.trains.get(made) else return false
+  has_replaced(now, was, [id], [made]) and is_reversal(train, old_train)
+}
