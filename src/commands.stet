@@ -1,10 +1,11 @@
-// The requests that change the yard. Each edits a draft, which is dropped if it's refused, so a
-// command doesn't have to undo its earlier edits.
+// The requests that change the yard.
 import ./protocol { Command }
 import ./yard { Yard }
 
 // Returns the reply.
 pub fn run(edit yard: Yard, command: Command) -> Text {
+  claim if fails { identical(yard, old yard) }
+
   match command {
     :add(name, length, kind) => "OK {yard.add(name, length, kind)}"
     :remove(id) => {

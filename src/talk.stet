@@ -35,6 +35,11 @@ pub fn handle_connection(edit connection: listener.Connection) {
 // Each request is a single read or change, so no other caller can act between its checks and its
 // edits.
 fn respond(line: [u8]) -> Text {
+  claim shared_state.read.calls.size + shared_state.change.calls.size <= 1
+
+  // A request is never refused once its change has been made.
+  claim if fails { shared_state.change never returned _ }
+
   match protocol.parse(line) {
     :query(query) => shared_state.read(SharedYard, yard => reports.run(yard, query))
     :command(command) =>

@@ -1,5 +1,4 @@
-// All of the trains, each under the id of its present formation. A method that fails may have made
-// some of its edits, so call it on a draft.
+// All of the trains, each under the id of its present formation.
 import ./formation { Formation }
 import ./refusal { Refusal }
 import ./train { Control, End, Train }
@@ -32,6 +31,8 @@ pub type Yard {
         or ((old @trains).get(id) is some(was) and is_same_order(train.vehicles, was.vehicles))
     }
   }
+  // A refusal changes nothing, so each method makes its checks before its first edit.
+  claim every method { succeeds or identical(self, old self) }
 
 spec fn appearances(trains: Map<Formation, Train>, name: Text) -> Int {
   trains.values().sum(train => train.appearances(name))
@@ -89,7 +90,6 @@ pub fn Yard.apply(edit self, id: Formation, control: Control) {
   claim if not (old @trains).has(id) { fails Refusal.stale }
   claim succeeds == must_apply(old self, id, control)
   claim if succeeds { has_applied(self, old self, id, control) }
-  claim if fails { @trains == old @trains }
 
   edit train = @trains.get(id) else fail Refusal.stale
   train.apply(control)
@@ -122,10 +122,12 @@ pub fn Yard.couple(
 
   claim if succeeds { has_same_vehicles(self, old self) }
 
-  train = @remove(id)
+  train = @train(id)
   if other_id == id { fail Refusal.same_train }
-  other = @remove(other_id)
-  @register(train.coupled(end, other, other_end))
+  whole = train.coupled(end, @train(other_id), other_end)
+  _ = @remove(id)
+  _ = @remove(other_id)
+  @register(whole)
 }
 
 // Returns the front portion's id, and then the rear's.
@@ -134,7 +136,8 @@ pub fn Yard.split(edit self, id: Formation, position: Int) -> (Formation, Format
   claim if succeeds { has_split(self, old self, id, position, result) }
   claim if succeeds { has_same_vehicles(self, old self) }
 
-  (front, rear) = @remove(id).split(position)
+  (front, rear) = @train(id).split(position)
+  _ = @remove(id)
   (@register(front), @register(rear))
 }
 
@@ -143,7 +146,9 @@ pub fn Yard.reverse(edit self, id: Formation) -> Formation {
   claim if succeeds { has_reversed(self, old self, id, result) }
   claim if succeeds { has_same_vehicles(self, old self) }
 
-  @register(@remove(id).reversed())
+  reversed = @train(id).reversed()
+  _ = @remove(id)
+  @register(reversed)
 }
 
 // Puts a train in the yard, under an id that has never been used.
