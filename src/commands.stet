@@ -1,10 +1,49 @@
 // The requests that change the yard.
+import ./formation { Formation }
 import ./protocol { Command }
+import ./refusal { Refusal }
 import ./yard { Yard }
+import ./yard_spec {
+  has_added, has_advanced, has_applied, has_coupled, has_replaced, has_reversed, has_split,
+  must_add, must_apply, must_couple, must_reverse, must_split,
+}
 
 // Returns the reply.
 pub fn run(edit yard: Yard, command: Command) -> Text {
   claim if fails { identical(yard, old yard) }
+  claim succeeds == match command {
+    :add(name, _, _) => must_add(old yard, name)
+    :remove(id) => (old yard).trains.has(id)
+    :couple(id, _, other_id, _) => must_couple(old yard, id, other_id)
+    :split(id, position) => must_split(old yard, id, position)
+    :reverse(id) => must_reverse(old yard, id)
+    :control(id, control) => must_apply(old yard, id, control)
+    :advance(_) => true
+  }
+
+  // The command does what it asked for, and the reply has the ids of the trains that it made.
+  claim if succeeds {
+    match command {
+      :add(name, length, kind) => any made: Formation {
+        result == "OK {made}" and has_added(yard, old yard, name, length, kind, made)
+      }
+      :remove(id) => result == "OK" and has_replaced(yard, old yard, [id], [])
+      :couple(id, end, other_id, other_end) => any made: Formation {
+        result == "OK {made}" and has_coupled(yard, old yard, id, end, other_id, other_end, made)
+      }
+      :split(id, position) => any made: (Formation, Formation) {
+        result == "OK {made.0} {made.1}" and has_split(yard, old yard, id, position, made)
+      }
+      :reverse(id) => any made: Formation {
+        result == "OK {made}" and has_reversed(yard, old yard, id, made)
+      }
+      :control(id, control) => result == "OK" and has_applied(yard, old yard, id, control)
+      :advance(_) => result == "OK" and has_advanced(yard, old yard)
+    }
+  }
+
+  // An app is told `stale` exactly when it has to look its train up again.
+  claim (fails Refusal.stale) == is_stale(old yard, command)
 
   match command {
     :add(name, length, kind) => "OK {yard.add(name, length, kind)}"
@@ -26,5 +65,13 @@ pub fn run(edit yard: Yard, command: Command) -> Text {
       yard.advance(minutes)
       "OK"
     }
+  }
+}
+
+spec fn is_stale(yard: Yard, command: Command) -> Bool {
+  match command {
+    :remove(id) | :split(id, _) | :reverse(id) | :control(id, _) => not yard.trains.has(id)
+    :couple(id, _, other_id, _) => not yard.trains.has(id) or not yard.trains.has(other_id)
+    :add(_, _, _) | :advance(_) => false
   }
 }

@@ -7,6 +7,16 @@ import ./yard { Yard }
 
 // Returns the reply.
 pub fn run(yard: Yard, query: Query) -> Text {
+  claim match query {
+    :trains => succeeds
+    :find(name) => succeeds == any _, train in yard.trains { train.appearances(name) > 0 }
+    :train(id) | :doors(id) | :destinations(id) | :power(id) => if yard.trains.has(id) {
+      succeeds
+    } else {
+      fails Refusal.stale
+    }
+  }
+
   match query {
     :trains => list_trains(yard)
     :find(name) => "OK {yard.formation_with(name) else fail Refusal.no_such_vehicle}"

@@ -276,6 +276,7 @@ pub fn Train.reversed(self) -> Train {
 // train's vehicles keep their facing. It takes a move to couple, so the result is at no platform.
 pub fn Train.coupled(self, end: End, other: Train, other_end: End) -> Train {
   claim succeeds == (stands_locked(self) and stands_locked(other))
+  claim succeeds or fails Refusal.moving or fails Refusal.doors_released
   claim if succeeds { is_coupling(result, self, end, other, other_end) }
   claim if succeeds {
     every name: Text {

@@ -116,6 +116,7 @@ pub fn Yard.couple(
   other_end: End,
 ) -> Formation {
   claim succeeds == must_couple(old self, id, other_id)
+  claim (fails Refusal.stale) == not ((old @trains).has(id) and (old @trains).has(other_id))
   claim if succeeds {
     has_coupled(self, old self, id, end, other_id, other_end, result)
   }
