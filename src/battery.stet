@@ -7,7 +7,7 @@ const minutes_per_hour = 60
 
 pub type WattHours = Int where 1 <= it <= 10_000_000
 
-pub type Battery { pub readonly capacity: WattHours, charge: Int }
+pub type Battery { pub readonly capacity: WattHours, pub readonly charge: Int }
   claim 0 <= @charge <= @capacity * minutes_per_hour
 
 // Returns a full battery.

@@ -3,6 +3,7 @@ import ./battery { Battery, WattHours }
 import ./formation { Formation }
 import ./platform { Platform, Side }
 import ./power { Watts }
+import ./protocol_spec { spells, spells_id }
 import ./refusal { Refusal }
 import ./train { Control, End, Speed, Target }
 import ./vehicle { Centimeters, Coach, Destination, Kind, Name, Switch }
@@ -31,6 +32,12 @@ pub type Command =
   | advance(Minutes)
 
 pub fn parse(line: [u8]) -> Request {
+  // A line is read as the request that it spells, and is refused only if it spells none.
+  claim if succeeds { spells(line, result) }
+  claim if fails and line.utf8() is not none {
+    every request: Request { not spells(line, request) }
+  }
+
   text = line.utf8() else fail Refusal.unknown
   match text.words().list()[..] {
     ["LOCO", name, length, supply] =>
@@ -79,7 +86,6 @@ fn to_train(id: Str, control: Control) -> Request { :command(:control(parse_id(i
 fn valid<T>(take parsed: T?) -> T { parsed else fail Refusal.bad_value }
 
 fn parse_number(word: Str) -> Int { valid(word.to_int()) }
-fn parse_id(word: Str) -> Formation { valid(Formation.read(word)) }
 fn parse_name(word: Str) -> Name { valid(Name.of(word)) }
 fn parse_destination(word: Str) -> Destination { valid(Destination.of(word)) }
 fn parse_length(word: Str) -> Centimeters { valid(Centimeters.of(parse_number(word))) }
@@ -88,6 +94,16 @@ fn parse_end(word: Str) -> End { valid(End.from_name(word)) }
 fn parse_side(word: Str) -> Side { valid(Side.from_name(word)) }
 fn parse_switch(word: Str) -> Switch { valid(Switch.from_name(word)) }
 fn parse_offset(word: Str) -> Offset { valid(Offset.of(parse_number(word))) }
+
+fn parse_id(word: Str) -> Formation {
+  claim if succeeds {
+    spells_id(word, result)
+  } else {
+    every id: Formation { not spells_id(word, id) }
+  }
+
+  valid(Formation.read(word))
+}
 
 fn parse_target(word: Str) -> Target {
   if word == "all" { :all } else { :position(parse_number(word)) }

@@ -4,6 +4,7 @@ import shared_state { SharedState }
 import server/listener
 import ./commands
 import ./protocol
+import ./protocol_spec { spells }
 import ./reports
 import ./yard { Yard }
 
@@ -36,6 +37,8 @@ pub fn handle_connection(edit connection: listener.Connection) {
 // edits.
 fn respond(line: [u8]) -> Text {
   claim shared_state.read.calls.size + shared_state.change.calls.size <= 1
+  claim before reports.run(_, query) { spells(line, :query(query)) }
+  claim before commands.run(_, command) { spells(line, :command(command)) }
 
   // A request is never refused once its change has been made.
   claim if fails { shared_state.change never returned _ }

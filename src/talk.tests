@@ -66,6 +66,34 @@ test "a malformed request is told what's wrong" {
   }
 }
 
+test "a line that isn't UTF-8 isn't a request" {
+  expect respond(concat(["FIND tau", [0xff]])) fails :unknown
+}
+
+test "every verb is still known when it has too many words" {
+  verbs = "LOCO COACH REMOVE COUPLE SPLIT REVERSE SPEED PLATFORM RELEASE LOCK HEAT ROUTE ADVANCE"
+    + " FIND TRAINS TRAIN DOORS POWER DESTINATIONS"
+  for verb in verbs.words() {
+    expect (verb, ask("{verb} 1 2 3 4 5 6")) == (verb, "ERR arguments")
+  }
+}
+
+// The parser's claims take these limits from the types, so they wouldn't notice if one moved.
+test "a value is accepted at its limit, and refused just past it" {
+  set_up(["COACH sleeper 2600 Wien 30000 10000"])
+  (line, limit, past) = each(
+    ("LOCO ? 1 0", "a".repeat(64), "a".repeat(65)),
+    ("LOCO taurus ? 0", "100000", "100001"),
+    ("LOCO taurus 1 ?", "10000000", "10000001"),
+    ("COACH seats 1 Wien 0 ?", "10000000", "10000001"),
+    ("ROUTE t-1 1 ?", "ü".repeat(64), "ü".repeat(64) + "a"),
+    ("SPEED t-1 ?", "1000", "1001"),
+    ("ADVANCE ?", "1440", "1441"),
+  )
+  expect ask(line.replace("?", past)) == "ERR bad_value"
+  set_up([line.replace("?", limit)])
+}
+
 // ## Formations
 
 // Makes t-7, which is 98 m long: a locomotive and three coaches, of which the couchette faces

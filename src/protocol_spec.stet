@@ -1,0 +1,95 @@
+// How each request is spelled, from the tables in README.md. It calls none of the parser's code.
+import ./formation { Formation }
+import ./platform { Side }
+import ./protocol { Command, Query, Request }
+import ./train { Control, End, Target }
+
+pub spec fn spells(line: [u8], request: Request) -> Bool {
+  match request {
+    :query(query) => spells_query(line.word_list(), query)
+    :command(command) => spells_command(line.word_list(), command)
+  }
+}
+
+spec fn spells_query(words: [[u8]], query: Query) -> Bool {
+  match query {
+    :trains => has_form(words, "TRAINS", 0)
+    :find(name) => has_form(words, "FIND", 1) and words[1] == name
+    :train(id) => has_form(words, "TRAIN", 1) and spells_id(words[1], id)
+    :doors(id) => has_form(words, "DOORS", 1) and spells_id(words[1], id)
+    :destinations(id) => has_form(words, "DESTINATIONS", 1) and spells_id(words[1], id)
+    :power(id) => has_form(words, "POWER", 1) and spells_id(words[1], id)
+  }
+}
+
+spec fn spells_command(words: [[u8]], command: Command) -> Bool {
+  match command {
+    :add(name, length, :locomotive(supply)) => has_form(words, "LOCO", 3)
+      and words[1] == name
+      and parsed_int(words[2]) == length
+      and parsed_int(words[3]) == supply
+    :add(name, length, :coach(coach)) => has_form(words, "COACH", 5)
+      and words[1] == name
+      and parsed_int(words[2]) == length
+      and words[3] == coach.destination
+      and parsed_int(words[4]) == coach.heater
+      and parsed_int(words[5]) == coach.battery.capacity
+      and coach.battery.charge == coach.battery.capacity * 60
+      and coach.heating is :on
+    :remove(id) => has_form(words, "REMOVE", 1) and spells_id(words[1], id)
+    :couple(id, end, other_id, other_end) => has_form(words, "COUPLE", 4)
+      and spells_id(words[1], id)
+      and spells_end(words[2], end)
+      and spells_id(words[3], other_id)
+      and spells_end(words[4], other_end)
+    :split(id, position) =>
+      has_form(words, "SPLIT", 2) and spells_id(words[1], id) and parsed_int(words[2]) == position
+    :reverse(id) => has_form(words, "REVERSE", 1) and spells_id(words[1], id)
+    :control(id, control) => spells_control(words, control) and spells_id(words[1], id)
+    :advance(minutes) => has_form(words, "ADVANCE", 1) and parsed_int(words[1]) == minutes
+  }
+}
+
+spec fn spells_control(words: [[u8]], control: Control) -> Bool {
+  match control {
+    :set_speed(speed) => has_form(words, "SPEED", 2) and parsed_int(words[2]) == speed
+    :set_platform(platform) => has_form(words, "PLATFORM", 4)
+      and spells_side(words[2], platform.side)
+      and parsed_int(words[3]) == platform.from
+      and parsed_int(words[4]) == platform.to
+      and -100_000_000 <= platform.from < platform.to <= 100_000_000
+    :release(target, side) => has_form(words, "RELEASE", 3)
+      and spells_target(words[2], target)
+      and spells_side(words[3], side)
+    :lock(target) => has_form(words, "LOCK", 2) and spells_target(words[2], target)
+    :route(target, destination) =>
+      has_form(words, "ROUTE", 3) and spells_target(words[2], target) and words[3] == destination
+    :heat(target, switch) => has_form(words, "HEAT", 3)
+      and spells_target(words[2], target)
+      and words[3] == if switch is :on { "on" } else { "off" }
+  }
+}
+
+spec fn has_form(words: [[u8]], verb: [u8], arguments: Size) -> Bool {
+  words.size == 1 + arguments and words[0] == verb
+}
+
+pub spec fn spells_id(word: [u8], id: Formation) -> Bool {
+  dash = word.find_last('-') else return false
+  word[..dash] == id.run and word[dash + 1..].parse_digits(10) == id.serial
+}
+
+spec fn spells_end(word: [u8], end: End) -> Bool {
+  word == if end is :front { "front" } else { "rear" }
+}
+
+spec fn spells_side(word: [u8], side: Side) -> Bool {
+  word == if side is :left { "left" } else { "right" }
+}
+
+spec fn spells_target(word: [u8], target: Target) -> Bool {
+  match target {
+    :all => word == "all"
+    :position(position) => parsed_int(word) == position
+  }
+}
