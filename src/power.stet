@@ -8,7 +8,7 @@ pub data Load { essentials: Watts = 0, heating: Watts = 0, charging: Watts = 0 }
 
 pub fn Load.total(self) -> Int { @essentials + @heating + @charging }
 
-spec fn total_of(loads: [Load]) -> Int {
+pub spec fn total_of(loads: [Load]) -> Int {
   loads.sum(load => load.essentials + load.heating + load.charging)
 }
 

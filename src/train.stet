@@ -1,10 +1,10 @@
 // One train, and the rules for changing it. Other modules can't write its fields.
 import ./platform { Platform, Side }
-import ./power { Load, Watts }
+import ./power { Load, Watts, total_of }
 import ./refusal { Refusal }
 import ./train_spec {
-  can_split, has_obeyed, has_waited, is_all_locked, is_coupling, is_reversal, is_split, lies_along,
-  looks_onto, must_obey, span, stands_locked,
+  can_split, charge_of, has_obeyed, has_waited, is_all_locked, is_coupling, is_reversal, is_split,
+  lies_along, looks_onto, must_obey, span, stands_locked, wanted_by,
 }
 import ./vehicle { Centimeters, Coach, Destination, Kind, Name, OwnSide, Switch, Vehicle, own_side }
 
@@ -221,6 +221,22 @@ pub fn Train.supply(self) -> Watts {
 pub fn Train.shares(self) -> List<Load> {
   claim result.size == @vehicles.size
   claim result.sum(share => share.essentials + share.heating + share.charging) <= @supply()
+  claim every i in 0..@vehicles.size {
+    wanted = wanted_by(@vehicles[i])
+    result[i].essentials <= wanted.essentials
+      and result[i].heating <= wanted.heating
+      and result[i].charging <= wanted.charging
+  }
+
+  // Nobody goes short while there's power to spare, apart from what's lost to rounding.
+  claim result == @vehicles.map(each => wanted_by(each))
+    or (total_of(@vehicles.map(each => wanted_by(each))) > @supply()
+      and total_of(result) > @supply() - @vehicles.size)
+
+  // No coach has to run on its battery while another is heated or charged.
+  claim if result.any(share => share.heating > 0 or share.charging > 0) {
+    every i in 0..@vehicles.size { result[i].essentials == wanted_by(@vehicles[i]).essentials }
+  }
 
   // Nobody goes cold while a battery is charging.
   claim if result.any(share => share.charging > 0) {
@@ -243,6 +259,14 @@ pub fn Train.advance(edit self, minutes: Int) {
 
 fn Train.pass_a_minute(edit self) {
   claim has_waited(self, old self)
+
+  // A battery gains its share of the charging, and loses what its coach's essentials lack.
+  claim every i in 0..@vehicles.size {
+    was = (old @vehicles)[i]
+    share = (old self).shares()[i]
+    lack = wanted_by(was).essentials - share.essentials
+    charge_of(@vehicles[i]) == max(0, charge_of(was) + share.charging - lack)
+  }
 
   shares = @shares()
   for index, edit vehicle in @vehicles {

@@ -1,6 +1,7 @@
 // The terms that the claims about a train are written in. They call none of the code that they
 // judge, so that one slip can't change both.
 import ./platform { Platform }
+import ./power { Load }
 import ./train { Control, End, Target, Train }
 import ./vehicle { Coach, OwnSide, Vehicle }
 
@@ -87,6 +88,23 @@ spec fn vehicle_has_obeyed(now: Vehicle, train: Train, index: Int, control: Cont
       == Vehicle { ..was, kind: :coach(Coach { ..coach, heating }) }
     else => now == was
   }
+}
+
+// ## Power
+
+// What a vehicle could use during the next minute.
+pub spec fn wanted_by(vehicle: Vehicle) -> Load {
+  :coach(coach) = vehicle.kind else return Load {}
+  Load {
+    essentials: 2_000,
+    heating: if coach.heating is :on { coach.heater } else { 0 },
+    charging: min(5_000, coach.battery.capacity * 60 - coach.battery.charge),
+  }
+}
+
+// In watt-minutes.
+pub spec fn charge_of(vehicle: Vehicle) -> Int {
+  if vehicle.kind is :coach(coach) { coach.battery.charge } else { 0 }
 }
 
 // ## Time

@@ -44,6 +44,8 @@ pub data Coach { destination: Destination, heater: Watts, battery: Battery, heat
 
 // The battery makes up whatever the coach's share lacks for its essentials. It never heats.
 pub fn Coach.pass_a_minute(edit self, share: Load) {
+  proved require share.charging <= @battery.demand(), share.essentials <= essential_watts
+
   @battery.charge_for_a_minute(share.charging)
   @battery.drain_for_a_minute(essential_watts - share.essentials)
 }
