@@ -1,6 +1,6 @@
 // These tests run the real main on a simulated network and clock.
 import tasks
-import server/scenarios { checkpoint, kill, send_sigterm, start, write_bytes }
+import server/scenarios { checkpoint, close, kill, send_sigterm, start, wait, write_bytes }
 
 with scenarios
 
@@ -31,6 +31,30 @@ test "a line that isn't a request closes the connection, and the lines after it 
     }
 
     expect send("crew", "TRAINS") == "OK 0"
+  })
+}
+
+test "a line may be 1,024 bytes long" {
+  with_server(() => { expect send("crew", "TRAINS".pad_end(1_024)) == "OK 0" })
+}
+
+// What has arrived may be a valid request too, but for another train.
+test "half a line is never run" {
+  with_server(() => {
+    expect send("crew", "LOCO taurus 2000 60000") == "OK t-1"
+    expect write_bytes("slow", "REMOVE t-1", 1s).bytes().is_empty()
+    if each(true, false) { close("slow") } else { expect send("slow", "2") == "ERR stale" }
+    wait(1s)
+    expect send("crew", "FIND taurus") == "OK t-1"
+  })
+}
+
+test "a caller is disconnected after ten minutes of silence, and its trains stay" {
+  with_server(() => {
+    expect send("quiet", "LOCO taurus 2000 60000") == "OK t-1"
+    expect not write_bytes("quiet", "", 595s).is_closed()
+    expect write_bytes("quiet", "", 10s).is_closed()
+    expect send("crew", "FIND taurus") == "OK t-1"
   })
 }
 
@@ -87,6 +111,19 @@ test "only one of several callers gets to change a formation" {
     )
       | ("ERR stale, OK t-4, ERR stale", "OK 1\nt-4 sleeper taurus")
       | ("ERR stale, ERR stale, OK", "OK 0")
+  })
+}
+
+test "when two locomotives couple to one coach at once, the loser is left as it was" {
+  with_server(() => {
+    expect send("crew", "COACH sleeper 2600 Wien 30000 10000") == "OK t-1"
+    expect send("crew", "LOCO taurus 2000 60000") == "OK t-2"
+    expect send("crew", "LOCO vectron 1900 80000") == "OK t-3"
+    replies = race(["COUPLE t-2 rear t-1 front", "COUPLE t-3 rear t-1 rear"])
+    expect (replies.join(", "), send("crew", "TRAINS")) is (
+      "OK t-4, ERR stale",
+      "OK 2\nt-3 vectron\nt-4 taurus sleeper",
+    ) | ("ERR stale, OK t-4", "OK 2\nt-2 taurus\nt-4 vectron sleeper")
   })
 }
 

@@ -167,7 +167,7 @@ pub fn Model.reports(self) -> List<Exchange> {
 pub fn Model.step(edit self) -> Exchange {
   if @rakes.sum(rake => rake.cars.size) < 7 { return @add() }
   at = @rng.below(@rakes.size)
-  match @rng.below(21) {
+  match @rng.below(24) {
     0..=4 => @couple(at, @rng.below(@rakes.size))
     5..=6 => @split(at)
     7..=8 => @reverse(at)
@@ -183,6 +183,9 @@ pub fn Model.step(edit self) -> Exchange {
       is_on = @toss()
       @edit_coaches(at, "HEAT", if is_on { "on" } else { "off" }, car => { car.is_heated = is_on })
     }
+    19 => @remove(at)
+    20 => @reuse_name(at)
+    21 => @use_stale_id(at)
     else => @edit_coaches(at, "LOCK", "", car => { car.open = none })
   }
 }
@@ -217,6 +220,45 @@ fn Model.add(edit self) -> Exchange {
   }
 
   Exchange { request, reply: "OK {@register(Rake { id: 0, cars: [car] })}" }
+}
+
+fn Model.remove(edit self, at: Int) -> Exchange {
+  Exchange { request: "REMOVE t-{@rakes.remove(at).id}", reply: "OK" }
+}
+
+fn Model.reuse_name(edit self, at: Int) -> Exchange {
+  index = @rng.below(@rakes[at].cars.size)
+  Exchange { request: "LOCO {@rakes[at].cars[index].name} 1 0", reply: "ERR name_taken" }
+}
+
+// The id is one that has been retired, is yet to be given out, or is from another run.
+fn Model.use_stale_id(edit self, at: Int) -> Exchange {
+  live = @rakes[at].id
+  var ids: List<Text> = ["other-{live}"]
+  for id in 1..=@last_id + 1 {
+    if @rakes.all(rake => rake.id != id) { ids.push("t-{id}") }
+  }
+
+  forms: List<Text> = [
+    "REMOVE ?",
+    "COUPLE ? rear t-{live} front",
+    "COUPLE t-{live} rear ? front",
+    "COUPLE ? rear ? front",
+    "SPLIT ? 1",
+    "REVERSE ?",
+    "SPEED ? 1",
+    "PLATFORM ? left 0 9",
+    "RELEASE ? all left",
+    "LOCK ? all",
+    "HEAT ? all off",
+    "ROUTE ? all Praha",
+    "TRAIN ?",
+    "DOORS ?",
+    "POWER ?",
+    "DESTINATIONS ?",
+  ]
+  form = forms[@rng.below(forms.size)]
+  Exchange { request: form.replace("?", ids[@rng.below(ids.size)]), reply: "ERR stale" }
 }
 
 fn shunting_refusal(rakes: [Rake]) -> Text? {

@@ -396,7 +396,7 @@ test "batteries charge from what the heaters leave, and stop when they're full" 
 
 test "every reply and report agrees with a model that sees the yard from the ground" (seed: u64) {
   var model = Model(seed)
-  for _ in 0..80 {
+  for _ in 0..100 {
     command = model.step()
     for exchange in [command] + model.reports() {
       expect (exchange.request, ask(exchange.request)) == (exchange.request, exchange.reply)
