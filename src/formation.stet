@@ -3,7 +3,9 @@
 // an id from meaning another train after a restart.
 import ./vehicle { Name }
 
-pub data Formation { run: Name, serial: Int }
+pub type Serial = Int where it >= 0
+
+pub data Formation { run: Name, serial: Serial }
 
 pub Formation is Shown {
   fn text(self) -> Text { "{@run}-{@serial}" }

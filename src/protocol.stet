@@ -96,10 +96,10 @@ fn parse_switch(word: Str) -> Switch { valid(Switch.from_name(word)) }
 fn parse_offset(word: Str) -> Offset { valid(Offset.of(parse_number(word))) }
 
 fn parse_id(word: Str) -> Formation {
-  claim if succeeds {
-    spells_id(word, result)
-  } else {
-    every id: Formation { not spells_id(word, id) }
+  // Every id that a reply gives is read back as itself, and no other word reaches its train.
+  claim if succeeds { spells_id(word, result) }
+  claim every id: Formation {
+    if spells_id(word, id) { succeeds and result == id }
   }
 
   valid(Formation.read(word))

@@ -74,10 +74,8 @@ spec fn has_form(words: [[u8]], verb: [u8], arguments: Size) -> Bool {
   words.size == 1 + arguments and words[0] == verb
 }
 
-pub spec fn spells_id(word: [u8], id: Formation) -> Bool {
-  dash = word.find_last('-') else return false
-  word[..dash] == id.run and word[dash + 1..].parse_digits(10) == id.serial
-}
+// An id has just one spelling, which is the one that replies give it.
+pub spec fn spells_id(word: [u8], id: Formation) -> Bool { word == "{id}" }
 
 spec fn spells_end(word: [u8], end: End) -> Bool {
   word == if end is :front { "front" } else { "rear" }

@@ -1,5 +1,5 @@
 // All of the trains, each under the id of its present formation.
-import ./formation { Formation }
+import ./formation { Formation, Serial }
 import ./refusal { Refusal }
 import ./train { Control, End, Train }
 import ./train_spec { is_same_order }
@@ -17,7 +17,7 @@ pub type Minutes = Int where 1 <= it <= 24 * 60
 
 pub type Yard {
   run: Name,
-  last_serial: Int = 0,
+  last_serial: Serial = 0,
   pub readonly trains: Map<Formation, Train> = Map(),
 }
   // No vehicle is in two places.
