@@ -21,7 +21,7 @@ SPEC.md is a short brief, so these were decided without the owner.
 - Verbs, names and destinations are compared byte for byte, so `Wien` and `wien` are different places.
 - A blank line isn't a request, so it closes the connection.
 - A request is only run once its newline arrives, so one that's cut off by a disconnection is dropped.
-- Queries under an earlier formation are refused just as commands are, and an id that was never given out is `stale` too.
+- Queries under an earlier formation are refused just as commands are, and an id that was never given out is `stale` too. One with a padded number, such as `demo-07`, is malformed.
 - If a request has several faults, a malformed word is reported first, and then a stale id. `RELEASE` then checks the target, the standstill and the platform, in that order. `SPLIT` checks the standstill, the doors and then the position.
 - `RELEASE … all` succeeds if at least one coach is alongside, and leaves the others locked. Releasing or locking twice does no harm.
 - `LOCK`, `HEAT` and `ROUTE` for `all` succeed on a train with no coaches.

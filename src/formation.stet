@@ -13,8 +13,9 @@ pub Formation is Shown {
 
 pub fn Formation.read(word: Str) -> Formation? {
   (run, digits) = word.cut_last('-')
-  Formation { run: try Name.of(run), serial: try (try digits).parse_digits(10) }
+  id = Formation { run: try Name.of(run), serial: try (try digits).parse_digits(10) }
+  if "{id}" == word { id } else { none }  // "demo-07" isn't another name for "demo-7".
 }
 
 expect Formation.read("night-jet-7") == Formation { run: "night-jet", serial: 7 }
-expect Formation.read(each("", "7", "-7", "demo", "demo-", "demo-x")) is none
+expect Formation.read(each("", "7", "-7", "demo", "demo-", "demo-x", "demo-07")) is none
