@@ -11,6 +11,9 @@ import ./talk { SharedYard }
 import ./vehicle { Name }
 import ./yard { Yard }
 
+// Nothing but a caller's request reaches the yard.
+claim never uses talk.SharedYard except [talk.respond]
+
 data Options is cli.Cli {
   listen: net.Address,  // where callers connect
   run: Name?,           // what formation ids begin with (random by default)

@@ -5,6 +5,7 @@ import server/listener
 import ./commands
 import ./protocol
 import ./protocol_spec { spells }
+import ./refusal { Refusal }
 import ./reports
 import ./yard { Yard }
 
@@ -20,6 +21,10 @@ pub const options: listener.Options = listener.Options {
 }
 
 pub fn handle_connection(edit connection: listener.Connection) {
+  claim before respond(line) {
+    last listener.Connection.read_line returned read and read == line
+  }
+
   loop {
     connection.mark_idle()  // A shutdown doesn't wait for a connection that is between requests.
     line = connection.read_line(max_line_size)
@@ -43,10 +48,34 @@ fn respond(line: [u8]) -> Text {
   // A request is never refused once its change has been made.
   claim if fails { shared_state.change never returned _ }
 
+  // The caller gets the answer that the rules gave, and nothing else turns a request away.
+  claim if succeeds {
+    any reports.run returned reply { reply == result }
+      or any commands.run returned reply { reply == result }
+  }
+
+  claim every refusal: Refusal {
+    if fails refusal {
+      protocol.parse failed refusal or reports.run failed refusal or commands.run failed refusal
+    }
+  }
+
   match protocol.parse(line) {
-    :query(query) => shared_state.read(SharedYard, yard => reports.run(yard, query))
-    :command(command) =>
-      shared_state.change(SharedYard, (yard, _) => commands.run(edit yard, command))
+    :query(query) => shared_state.read(SharedYard, yard => {
+      claim before reports.run(seen, _) { identical(seen, yard) }
+
+      reports.run(yard, query)
+    })
+    :command(command) => shared_state.change(SharedYard, (yard, _) => {
+      // The command runs once, on the yard as it stands, and what it leaves is what's kept.
+      claim commands.run.calls.size == 1
+      claim before commands.run(seen, _) { identical(seen, old yard) }
+      claim if succeeds {
+        every commands.run(left, _) returned _ { identical(left, yard) }
+      }
+
+      commands.run(edit yard, command)
+    })
   }
 }
 
