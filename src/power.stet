@@ -12,6 +12,20 @@ pub spec fn total_of(loads: [Load]) -> Int {
   loads.sum(load => load.essentials + load.heating + load.charging)
 }
 
+// Whether a vehicle has the same fraction of each kind of load as every other has, rounded down.
+pub spec fn is_fair(got: Load, wanted: Load, demands: [Load], supply: Int) -> Bool {
+  essentials = demands.sum(load => load.essentials)
+  heating = demands.sum(load => load.heating)
+  charging = demands.sum(load => load.charging)
+  got.essentials == part_of(supply, wanted.essentials, essentials)
+    and got.heating == part_of(max(0, supply - essentials), wanted.heating, heating)
+    and got.charging == part_of(max(0, supply - essentials - heating), wanted.charging, charging)
+}
+
+spec fn part_of(available: Int, wanted: Int, total: Int) -> Int {
+  if total <= max(0, available) { wanted } else { wanted * available / total }
+}
+
 // Returns what each vehicle gets. A kind of load is only served once every vehicle has all that it
 // asked for of the kinds before it.
 pub fn share(supply: Watts, demands: [Load]) -> List<Load> {
@@ -34,6 +48,8 @@ pub fn share(supply: Watts, demands: [Load]) -> List<Load> {
   claim if result.any(load => load.charging > 0) {
     every i in 0..demands.size { result[i].heating == demands[i].heating }
   }
+
+  claim every i in 0..demands.size { is_fair(result[i], demands[i], demands, supply) }
 
   var remaining: Watts = supply
   essentials = ration(edit remaining, demands.map(demand => demand.essentials))
@@ -81,6 +97,8 @@ fn ration(edit remaining: Watts, wanted: [Watts]) -> List<Watts> {
   } else {
     remaining == 0 and old remaining - wanted.size < result.sum() <= old remaining
   }
+
+  claim every i in 0..wanted.size { result[i] == part_of(old remaining, wanted[i], wanted.sum()) }
 
   total = wanted.sum(watts => watts)
   if total <= remaining {

@@ -1,6 +1,6 @@
 // One train, and the rules for changing it. Other modules can't write its fields.
 import ./platform { Platform, Side }
-import ./power { Load, Watts, total_of }
+import ./power { Load, Watts, is_fair, total_of }
 import ./refusal { Refusal }
 import ./train_spec {
   can_split, charge_of, has_obeyed, has_waited, is_all_locked, is_coupling, is_reversal, is_split,
@@ -245,6 +245,11 @@ pub fn Train.shares(self) -> List<Load> {
         result[i].heating == coach.heater
       }
     }
+  }
+
+  // A shortage falls on every coach alike, wherever it is in the train.
+  claim every i in 0..@vehicles.size {
+    is_fair(result[i], wanted_by(@vehicles[i]), @vehicles.map(each => wanted_by(each)), @supply())
   }
 
   power.share(@supply(), @vehicles.map(each => each.demand()))
