@@ -38,7 +38,7 @@ pub fn run(edit yard: Yard, command: Command) -> Text {
         result == "OK {made}" and has_reversed(yard, old yard, id, made)
       }
       :control(id, control) => result == "OK" and has_applied(yard, old yard, id, control)
-      :advance(_) => result == "OK" and has_advanced(yard, old yard)
+      :advance(minutes) => result == "OK" and has_advanced(yard, old yard, minutes)
     }
   }
 

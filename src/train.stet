@@ -3,8 +3,8 @@ import ./platform { Platform, Side }
 import ./power { Load, Watts, is_fair, total_of }
 import ./refusal { Refusal }
 import ./train_spec {
-  can_split, charge_of, has_obeyed, has_waited, is_all_locked, is_coupling, is_reversal, is_split,
-  lies_along, looks_onto, must_obey, span, stands_locked, wanted_by,
+  can_split, is_a_minute_later, is_later, has_obeyed, has_waited, is_all_locked, is_coupling,
+  is_reversal, is_split, lies_along, looks_onto, must_obey, span, stands_locked, wanted_by,
 }
 import ./vehicle { Centimeters, Coach, Destination, Kind, Name, OwnSide, Switch, Vehicle, own_side }
 
@@ -258,20 +258,18 @@ pub fn Train.shares(self) -> List<Load> {
 // The power is shared again each minute, since a battery that fills leaves more for the others.
 pub fn Train.advance(edit self, minutes: Int) {
   claim has_waited(self, old self)
+  claim is_later(self, old self, minutes)
+  claim every name: Text { @appearances(name) == (old self).appearances(name) }
 
-  for _ in 0..minutes { @pass_a_minute() }
+  for minute in 0..minutes {
+    invariant has_waited(self, old self) and is_later(self, old self, minute)
+
+    @pass_a_minute()
+  }
 }
 
 fn Train.pass_a_minute(edit self) {
-  claim has_waited(self, old self)
-
-  // A battery gains its share of the charging, and loses what its coach's essentials lack.
-  claim every i in 0..@vehicles.size {
-    was = (old @vehicles)[i]
-    share = (old self).shares()[i]
-    lack = wanted_by(was).essentials - share.essentials
-    charge_of(@vehicles[i]) == max(0, charge_of(was) + share.charging - lack)
-  }
+  claim is_a_minute_later(self, old self)
 
   shares = @shares()
   for index, edit vehicle in @vehicles {

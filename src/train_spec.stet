@@ -1,7 +1,7 @@
 // The terms that the claims about a train are written in. They call none of the code that they
 // judge, so that one slip can't change both.
 import ./platform { Platform }
-import ./power { Load }
+import ./power { Load, is_fair }
 import ./train { Control, End, Target, Train }
 import ./vehicle { Coach, OwnSide, Vehicle }
 
@@ -115,6 +115,26 @@ pub spec fn has_waited(now: Train, was: Train) -> Bool {
     and now.platform == was.platform
     and now.vehicles.size == was.vehicles.size
     and every i in 0..now.vehicles.size { is_same_but_for_charge(now.vehicles[i], was.vehicles[i]) }
+}
+
+// Whether `now` is what that many minutes make of `was`.
+pub spec fn is_later(now: Train, was: Train, minutes: Int) -> Bool {
+  if minutes <= 0 { return now == was }
+  any earlier: Train {
+    is_a_minute_later(now, earlier) and is_later(earlier, was, minutes - 1)
+  }
+}
+
+// A battery gains its share of the charging, and loses what its coach's essentials lack.
+pub spec fn is_a_minute_later(now: Train, was: Train) -> Bool {
+  demands = was.vehicles.map(each => wanted_by(each))
+  has_waited(now, was) and every i in 0..was.vehicles.size {
+    any share: Load {
+      lack = demands[i].essentials - share.essentials
+      is_fair(share, demands[i], demands, was.supply())
+        and charge_of(now.vehicles[i]) == max(0, charge_of(was.vehicles[i]) + share.charging - lack)
+    }
+  }
 }
 
 spec fn is_same_but_for_charge(now: Vehicle, was: Vehicle) -> Bool {

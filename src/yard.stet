@@ -97,7 +97,7 @@ pub fn Yard.apply(edit self, id: Formation, control: Control) {
 
 // Lets time pass for every train.
 pub fn Yard.advance(edit self, minutes: Minutes) {
-  claim has_advanced(self, old self)
+  claim has_advanced(self, old self, minutes)
 
   for _, edit train in @trains { train.advance(minutes) }
 }

@@ -3,7 +3,8 @@
 import ./formation { Formation }
 import ./train { Control, End }
 import ./train_spec {
-  can_split, has_obeyed, has_waited, is_coupling, is_reversal, is_split, must_obey, stands_locked,
+  can_split, has_obeyed, has_waited, is_coupling, is_later, is_reversal, is_split, must_obey,
+  stands_locked,
 }
 import ./vehicle { Centimeters, Kind, Name, Vehicle }
 import ./yard { Yard }
@@ -56,10 +57,12 @@ pub spec fn has_applied(now: Yard, was: Yard, id: Formation, control: Control) -
 
 // ## ADVANCE
 
-pub spec fn has_advanced(now: Yard, was: Yard) -> Bool {
+pub spec fn has_advanced(now: Yard, was: Yard, minutes: Int) -> Bool {
   every id: Formation {
     if was.trains.get(id) is some(old_train) {
-      now.trains.get(id) is some(train) and has_waited(train, old_train)
+      now.trains.get(id) is some(train)
+        and has_waited(train, old_train)
+        and is_later(train, old_train, minutes)
     } else {
       not now.trains.has(id)
     }
