@@ -188,10 +188,27 @@ spec fn stands_as_before(now: Train, index: Int, was: Train, old_index: Int) -> 
       == lies_along(was.vehicles, old_index, old_platform)
 }
 
+// Whether a platform's ends are where they were, for a front that's `moved` further back.
+spec fn is_measured_from(now: Platform?, was: Platform?, moved: Int) -> Bool {
+  old_platform = was else return now is none
+  now is some(platform)
+    and platform.from + moved == old_platform.from
+    and platform.to + moved == old_platform.to
+}
+
+// The same, for a train whose rear has become its front.
+spec fn is_measured_from_rear(now: Platform?, was: Platform?, train_length: Int) -> Bool {
+  old_platform = was else return now is none
+  now is some(platform)
+    and platform.from + old_platform.to == train_length
+    and platform.to + old_platform.from == train_length
+}
+
 // Whether `now` is `was` with its other end leading, and nothing else has changed.
 pub spec fn is_reversal(now: Train, was: Train) -> Bool {
   now.speed == 0
     and is_opposite_order(now.vehicles, was.vehicles)
+    and is_measured_from_rear(now.platform, was.platform, span(was.vehicles))
     and every i in 0..was.vehicles.size { stands_as_before(now, i, was, was.vehicles.size - 1 - i) }
 }
 
@@ -201,6 +218,8 @@ pub spec fn is_split(front: Train, rear: Train, was: Train, position: Int) -> Bo
     and rear.speed == 0
     and front.vehicles.size == position
     and front.vehicles + rear.vehicles == was.vehicles
+    and front.platform == was.platform
+    and is_measured_from(rear.platform, was.platform, span(front.vehicles))
     and every i in 0..position { stands_as_before(front, i, was, i) }
     and every i in position..was.vehicles.size { stands_as_before(rear, i - position, was, i) }
 }
