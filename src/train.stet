@@ -194,6 +194,8 @@ pub fn Train.destinations(self) -> Map<Destination, List<Int>> {
       == range_list(0, @vehicles.size).filter(i => @is_bound_for(i, place))
   }
 
+  claim every _, indexes in result { not indexes.is_empty() }
+
   var found = Map<Destination, List<Int>>()
   for index, vehicle in @vehicles {
     if vehicle.kind is :coach(coach) { found.get_or_insert(coach.destination, []).push(index) }
