@@ -4,8 +4,8 @@ import ./protocol { Command }
 import ./refusal { Refusal }
 import ./yard { Yard }
 import ./yard_spec {
-  has_added, has_advanced, has_applied, has_coupled, has_replaced, has_reversed, has_split,
-  must_add, must_apply, must_couple, must_reverse, must_split,
+  has_added, has_advanced, has_changed_part, has_part, has_applied, has_coupled, has_replaced,
+  has_reversed, has_split, must_add, must_apply, must_couple, must_reverse, must_split,
 }
 
 // Returns the reply.
@@ -18,6 +18,7 @@ pub fn run(edit yard: Yard, command: Command) -> Text {
     :split(id, position) => must_split(old yard, id, position)
     :reverse(id) => must_reverse(old yard, id)
     :control(id, control) => must_apply(old yard, id, control)
+    :set_condition(name, part, _) => has_part(old yard, name, part)
     :advance(_) => true
   }
 
@@ -38,6 +39,8 @@ pub fn run(edit yard: Yard, command: Command) -> Text {
         result == "OK {made}" and has_reversed(yard, old yard, id, made)
       }
       :control(id, control) => result == "OK" and has_applied(yard, old yard, id, control)
+      :set_condition(name, part, condition) =>
+        result == "OK" and has_changed_part(yard, old yard, name, part, condition)
       :advance(minutes) => result == "OK" and has_advanced(yard, old yard, minutes)
     }
   }
@@ -61,6 +64,10 @@ pub fn run(edit yard: Yard, command: Command) -> Text {
       yard.apply(id, control)
       "OK"
     }
+    :set_condition(name, part, condition) => {
+      yard.set_condition(name, part, condition)
+      "OK"
+    }
     :advance(minutes) => {
       yard.advance(minutes)
       "OK"
@@ -72,6 +79,6 @@ spec fn is_stale(yard: Yard, command: Command) -> Bool {
   match command {
     :remove(id) | :split(id, _) | :reverse(id) | :control(id, _) => not yard.trains.has(id)
     :couple(id, _, other_id, _) => not yard.trains.has(id) or not yard.trains.has(other_id)
-    :add(_, _, _) | :advance(_) => false
+    :add(_, _, _) | :set_condition(_, _, _) | :advance(_) => false
   }
 }

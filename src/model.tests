@@ -18,7 +18,10 @@ data Car {
   is_heated: Bool = true,
   watt_hours: Int,
   spent: Int = 0,  // The watt-minutes that its battery lacks.
+  faults: List<Text> = [],
 }
+
+const parts: List<Text> = ["heater", "battery", "supply"]
 
 data Quay { side: Compass, west: Int, east: Int }
 
@@ -30,6 +33,8 @@ pub type Model { rng: Rng, rakes: List<Rake> = [], last_id: Int = 0 }
 pub data Exchange { request: Text, reply: Text }
 
 pub fn Model.new(seed: u64) -> Model { Model { rng: random.new(seed) } }
+
+fn Car.works(self, part: Str) -> Bool { not @faults.has(part) }
 
 // ## Geometry
 
@@ -69,11 +74,12 @@ fn Rake.describe_quay(self, quay: Quay, separator: Str) -> Text {
 
 // Returns the watts for its essentials, its heating and its charging.
 fn Car.wants(self) -> List<Int> {
-  [2000, if @is_heated { @watts } else { 0 }, min(5000, @spent)]
+  heating = if @is_heated and @works("heater") { @watts } else { 0 }
+  [2000, heating, if @works("battery") { min(5000, @spent) } else { 0 }]
 }
 
 fn Rake.supply(self) -> Int {
-  @cars.filter(car => not car.is_coach).map(car => car.watts).max() else 0
+  @cars.filter(car => not car.is_coach and car.works("supply")).map(car => car.watts).max() else 0
 }
 
 fn Rake.gets(self, coach: Car) -> List<Int> {
@@ -167,7 +173,7 @@ pub fn Model.reports(self) -> List<Exchange> {
 pub fn Model.step(edit self) -> Exchange {
   if @rakes.sum(rake => rake.cars.size) < 7 { return @add() }
   at = @rng.below(@rakes.size)
-  match @rng.below(24) {
+  match @rng.below(30) {
     0..=4 => @couple(at, @rng.below(@rakes.size))
     5..=6 => @split(at)
     7..=8 => @reverse(at)
@@ -186,6 +192,7 @@ pub fn Model.step(edit self) -> Exchange {
     19 => @remove(at)
     20 => @reuse_name(at)
     21 => @use_stale_id(at)
+    22..=27 => @fail_or_repair(at)
     else => @edit_coaches(at, "LOCK", "", car => { car.open = none })
   }
 }
@@ -380,12 +387,27 @@ fn Model.release(edit self, at: Int) -> Exchange {
   Exchange { request, reply: if opening.is_empty() { "ERR off_platform" } else { "OK" } }
 }
 
+fn Model.fail_or_repair(edit self, at: Int) -> Exchange {
+  verb = if @rng.below(3) > 0 { "FAULT" } else { "REPAIR" }
+  part = parts.get(@rng.below(parts.size + 1)) else "wheel"
+  index = @rng.below(@rakes[at].cars.size)
+  is_known = @rng.below(10) > 0
+  edit car = @rakes[at].cars[index]
+  request = "{verb} {if is_known { car.name } else { "nobody" }} {part}"
+  if part == "wheel" { return Exchange { request, reply: "ERR bad_value" } }
+  if not is_known { return Exchange { request, reply: "ERR no_such_vehicle" } }
+  if car.is_coach == (part == "supply") { return Exchange { request, reply: "ERR no_such_part" } }
+
+  if verb == "FAULT" { car.faults.push(part) } else { car.faults.retain(each => each != part) }
+  Exchange { request, reply: "OK" }
+}
+
 fn Model.advance(edit self) -> Exchange {
   minutes = 1 + @rng.below(5)
   for _ in 0..minutes {
     for edit rake in @rakes {
       rake.cars = rake.cars.map(car => {
-        if not car.is_coach { return car }
+        if not car.is_coach or not car.works("battery") { return car }
         gets = rake.gets(car)
         Car { ..car, spent: min(car.spent + 2000 - gets[0] - gets[2], car.watt_hours * 60) }
       })

@@ -1,9 +1,10 @@
 // Parses a line into a request. README.md lists them.
 import ./battery { Battery, WattHours }
+import ./fault { Condition, Part }
 import ./formation { Formation }
 import ./platform { Platform, Side }
 import ./power { Watts }
-import ./protocol_spec { spells, spells_id }
+import ./protocol_spec { spells, spells_id, spells_part }
 import ./refusal { Refusal }
 import ./train { Control, End, Speed, Target }
 import ./vehicle { Centimeters, Coach, Destination, Kind, Name, Switch }
@@ -29,6 +30,7 @@ pub type Command =
   | split(id: Formation, position: Int)
   | reverse(Formation)
   | control(id: Formation, control: Control)
+  | set_condition(name: Name, part: Part, condition: Condition)
   | advance(Minutes)
 
 pub fn parse(line: [u8]) -> Request {
@@ -63,6 +65,8 @@ pub fn parse(line: [u8]) -> Request {
     ["ROUTE", id, target, destination] =>
       to_train(id, :route(parse_target(target), parse_destination(destination)))
     ["HEAT", id, target, switch] => to_train(id, :heat(parse_target(target), parse_switch(switch)))
+    ["FAULT", name, part] => :command(:set_condition(parse_name(name), parse_part(part), :failed))
+    ["REPAIR", name, part] => :command(:set_condition(parse_name(name), parse_part(part), :sound))
     ["ADVANCE", minutes] => :command(:advance(valid(Minutes.of(parse_number(minutes)))))
     ["TRAINS"] => :query(:trains)
     ["FIND", name] => :query(:find(parse_name(name)))
@@ -78,7 +82,7 @@ pub fn parse(line: [u8]) -> Request {
 fn is_verb(word: Str) -> Bool {
   word is "LOCO" | "COACH" | "REMOVE" | "TRAINS" | "FIND" | "TRAIN" | "COUPLE" | "SPLIT" | "REVERSE"
     | "SPEED" | "PLATFORM" | "RELEASE" | "LOCK" | "DOORS" | "ROUTE" | "DESTINATIONS" | "HEAT"
-    | "POWER" | "ADVANCE"
+    | "POWER" | "ADVANCE" | "FAULT" | "REPAIR"
 }
 
 fn to_train(id: Str, control: Control) -> Request { :command(:control(parse_id(id), control)) }
@@ -103,6 +107,15 @@ fn parse_id(word: Str) -> Formation {
   }
 
   valid(Formation.read(word))
+}
+
+fn parse_part(word: Str) -> Part {
+  claim if succeeds { spells_part(word, result) }
+  claim every part: Part {
+    if spells_part(word, part) { succeeds and result == part }
+  }
+
+  valid(Part.read(word))
 }
 
 fn parse_target(word: Str) -> Target {

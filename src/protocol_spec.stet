@@ -1,4 +1,5 @@
 // How each request is spelled, from the tables in README.md. It calls none of the parser's code.
+import ./fault { Part }
 import ./formation { Formation }
 import ./platform { Side }
 import ./protocol { Command, Query, Request }
@@ -46,6 +47,13 @@ spec fn spells_command(words: [[u8]], command: Command) -> Bool {
       has_form(words, "SPLIT", 2) and spells_id(words[1], id) and parsed_int(words[2]) == position
     :reverse(id) => has_form(words, "REVERSE", 1) and spells_id(words[1], id)
     :control(id, control) => spells_control(words, control) and spells_id(words[1], id)
+    :set_condition(name, part, condition) => has_form(
+      words,
+      if condition is :failed { "FAULT" } else { "REPAIR" },
+      2,
+    )
+      and words[1] == name
+      and spells_part(words[2], part)
     :advance(minutes) => has_form(words, "ADVANCE", 1) and parsed_int(words[1]) == minutes
   }
 }
@@ -83,6 +91,14 @@ spec fn spells_end(word: [u8], end: End) -> Bool {
 
 spec fn spells_side(word: [u8], side: Side) -> Bool {
   word == if side is :left { "left" } else { "right" }
+}
+
+pub spec fn spells_part(word: [u8], part: Part) -> Bool {
+  match part {
+    :heater => word == "heater"
+    :battery => word == "battery"
+    :supply => word == "supply"
+  }
 }
 
 spec fn spells_target(word: [u8], target: Target) -> Bool {

@@ -5,6 +5,7 @@ pub type Refusal =
   | bad_value         // An argument is malformed or out of range.
   | stale             // No train is in that formation now.
   | no_such_vehicle   // No vehicle has that name.
+  | no_such_part      // That kind of vehicle doesn't have that part.
   | name_taken        // Another vehicle has that name.
   | yard_full         // There's no room for another vehicle.
   | no_such_position  // The train has no vehicle there, or none behind it to split off.

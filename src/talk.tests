@@ -65,6 +65,9 @@ test "a malformed request is told what's wrong" {
     ("RELEASE t-1 left", "arguments"),
     ("RELEASE t-1 left all", "bad_value"),
     ("HEAT t-1 all warm", "bad_value"),
+    ("FAULT sleeper", "arguments"),
+    ("FAULT slee=per heater", "bad_value"),
+    ("REPAIR sleeper Heater", "bad_value"),
     ("ADVANCE 0", "bad_value"),
     ("ADVANCE 1441", "bad_value"),
   ] {
@@ -78,7 +81,7 @@ test "a line that isn't UTF-8 isn't a request" {
 
 test "every verb is still known when it has too many words" {
   verbs = "LOCO COACH REMOVE COUPLE SPLIT REVERSE SPEED PLATFORM RELEASE LOCK HEAT ROUTE ADVANCE"
-    + " FIND TRAINS TRAIN DOORS POWER DESTINATIONS"
+    + " FAULT REPAIR FIND TRAINS TRAIN DOORS POWER DESTINATIONS"
   for verb in verbs.words() {
     expect (verb, ask("{verb} 1 2 3 4 5 6")) == (verb, "ERR arguments")
   }
@@ -398,11 +401,66 @@ test "batteries charge from what the heaters leave, and stop when they're full" 
   expect readings("t-10", "charging") == [0, 0, 0]
 }
 
+// ## Faults
+
+// Plays a conversation in a yard of its own, where demo-5 is a locomotive, a sleeper and a
+// couchette that faces backward. A request is marked ">", and gets "OK" unless a reply follows it.
+fn play(conversation: Str) {
+  with SharedYard = shared_state.new(Yard("demo")) {
+    set_up([
+      "LOCO taurus 1928 44000",
+      "COACH sleeper 2640 Zürich 30000 10000",
+      "COACH couchette 2640 Venezia 20000 10000",
+      "COUPLE demo-1 rear demo-2 front",
+      "COUPLE demo-4 rear demo-3 rear",
+    ])
+    for exchange in conversation.trim_prefix(">").split('>') {
+      (request, reply) = exchange.trim().cut('\n')
+      expect (request, ask(request)) == (request, reply else "OK")
+    }
+  }
+}
+
+test "a failed heater leaves its power to the other coach" {
+  play("""
+    > FAULT sleeper heater
+    > POWER demo-5
+    OK 2 supply=44000 wanted=24000 used=24000
+    2 sleeper heater=on essentials=2000 heating=0 charging=0 battery=10000 capacity=10000
+    3 couchette heater=on essentials=2000 heating=20000 charging=0 battery=10000 capacity=10000
+    """)
+}
+
+test "a failed heater's switch can be set, and counts again after the repair" {
+  set_up_night_train()
+  set_up(["HEAT t-7 2 off", "FAULT sleeper heater", "FAULT seats heater"])
+  set_up(["HEAT t-7 2 on", "HEAT t-7 4 off"])
+  expect readings("t-7", "heating") == [0, 20000, 0]
+  set_up(["REPAIR sleeper heater", "REPAIR seats heater"])
+  expect readings("t-7", "heating") == [30000, 20000, 0]
+}
+
+test "a locomotive fails at speed, and an isolated battery neither drains nor charges" {
+  play("""
+    > SPEED demo-5 160
+    > FAULT taurus supply
+    > ADVANCE 30
+    > FAULT sleeper battery
+    > ADVANCE 60
+    > REPAIR taurus supply
+    > HEAT demo-5 all off
+    > POWER demo-5
+    OK 2 supply=44000 wanted=9000 used=9000
+    2 sleeper heater=off essentials=2000 heating=0 charging=0 battery=9000 capacity=10000
+    3 couchette heater=off essentials=2000 heating=0 charging=5000 battery=7000 capacity=10000
+    """)
+}
+
 // ## Everything together
 
 test "every reply and report agrees with a model that sees the yard from the ground" (seed: u64) {
   var model = Model(seed)
-  for _ in 0..100 {
+  for _ in 0..125 {
     command = model.step()
     for exchange in [command] + model.reports() {
       expect (exchange.request, ask(exchange.request)) == (exchange.request, exchange.reply)

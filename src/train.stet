@@ -1,10 +1,12 @@
 // One train, and the rules for changing it. Other modules can't write its fields.
+import ./fault { Condition, Part }
 import ./platform { Platform, Side }
 import ./power { Load, Watts, is_fair, total_of }
 import ./refusal { Refusal }
 import ./train_spec {
-  can_split, is_a_minute_later, is_later, has_obeyed, has_waited, is_all_locked, is_coupling,
-  is_reversal, is_split, lies_along, looks_onto, must_obey, span, stands_locked, wanted_by,
+  can_split, has_equipment, has_set_condition, is_a_minute_later, is_later, has_obeyed, has_waited,
+  is_all_locked, is_coupling, is_failed, is_reversal, is_split, lies_along, looks_onto, must_obey,
+  span, stands_locked, wanted_by,
 }
 import ./vehicle { Centimeters, Coach, Destination, Kind, Name, OwnSide, Switch, Vehicle, own_side }
 
@@ -181,6 +183,25 @@ fn Train.lock(edit self, target: Target) {
   }
 }
 
+// ## Faults
+
+// Fails or repairs a part of the vehicle with that name.
+pub fn Train.set_condition(edit self, name: Name, part: Part, condition: Condition) {
+  proved require @appearances(name) == 1
+  claim succeeds == has_equipment(old self, name, part)
+  claim if succeeds {
+    has_set_condition(self, old self, name, part, condition)
+  } else {
+    fails Refusal.no_such_part and self == old self
+  }
+
+  claim every other: Text { @appearances(other) == (old self).appearances(other) }
+
+  index = @vehicles.find_where(each => each.name == name) else panic("it's in another train")
+  if not @vehicles[index].has_part(part) { fail Refusal.no_such_part }
+  @vehicles[index].set_condition(part, condition)
+}
+
 // ## Destinations
 
 spec fn Train.is_bound_for(self, index: Int, place: Destination) -> Bool {
@@ -206,11 +227,12 @@ pub fn Train.destinations(self) -> Map<Destination, List<Int>> {
 
 // ## Power
 
-// Only the strongest locomotive feeds the train.
+// Only the strongest working locomotive feeds the train.
 pub fn Train.supply(self) -> Watts {
-  claim result == 0 or @vehicles.any(each => each.kind == :locomotive(result))
+  claim result == 0
+    or @vehicles.any(each => each.kind == :locomotive(result) and not is_failed(each, :supply))
   claim every vehicle in @vehicles {
-    if vehicle.kind is :locomotive(watts) { watts <= result }
+    if vehicle.kind is :locomotive(watts) and not is_failed(vehicle, :supply) { watts <= result }
   }
 
   var strongest: Watts = 0
@@ -275,6 +297,7 @@ fn Train.pass_a_minute(edit self) {
 
   shares = @shares()
   for index, edit vehicle in @vehicles {
+    if vehicle.has_failed(:battery) { continue }  // It's isolated, so it keeps its charge.
     if edit vehicle.kind is :coach(coach) { coach.pass_a_minute(shares[index]) }
   }
 }

@@ -1,5 +1,6 @@
 // The terms that the claims about a train are written in. They call none of the code that they
 // judge, so that one slip can't change both.
+import ./fault { Condition, Part }
 import ./platform { Platform }
 import ./power { Load, is_fair }
 import ./train { Control, End, Target, Train }
@@ -90,15 +91,66 @@ spec fn vehicle_has_obeyed(now: Vehicle, train: Train, index: Int, control: Cont
   }
 }
 
+// ## Faults
+
+pub spec fn is_failed(vehicle: Vehicle, part: Part) -> Bool {
+  match part {
+    :heater => vehicle.conditions.heater is :failed
+    :battery => vehicle.conditions.battery is :failed
+    :supply => vehicle.conditions.supply is :failed
+  }
+}
+
+spec fn is_fitted(vehicle: Vehicle, part: Part) -> Bool {
+  match vehicle.kind {
+    :locomotive(_) => part is :supply
+    :coach(_) => part is not :supply
+  }
+}
+
+// Whether a train has a vehicle with that name and that part.
+pub spec fn has_equipment(train: Train, name: Text, part: Part) -> Bool {
+  any vehicle in train.vehicles { vehicle.name == name and is_fitted(vehicle, part) }
+}
+
+// Whether the named vehicle's part is in that condition, and nothing else has changed.
+pub spec fn has_set_condition(
+  now: Train,
+  was: Train,
+  name: Text,
+  part: Part,
+  condition: Condition,
+) -> Bool {
+  now.speed == was.speed
+    and now.platform == was.platform
+    and now.vehicles.size == was.vehicles.size
+    and every i in 0..now.vehicles.size {
+      if was.vehicles[i].name == name {
+        is_same_but_for_part(now.vehicles[i], was.vehicles[i], part, condition)
+      } else {
+        now.vehicles[i] == was.vehicles[i]
+      }
+    }
+}
+
+spec fn is_same_but_for_part(now: Vehicle, was: Vehicle, part: Part, condition: Condition) -> Bool {
+  now == Vehicle { ..was, conditions: now.conditions }
+    and is_failed(now, part) == (condition is :failed)
+    and every other: Part {
+      other == part or is_failed(now, other) == is_failed(was, other)
+    }
+}
+
 // ## Power
 
 // What a vehicle could use during the next minute.
 pub spec fn wanted_by(vehicle: Vehicle) -> Load {
   :coach(coach) = vehicle.kind else return Load {}
+  room = coach.battery.capacity * 60 - coach.battery.charge
   Load {
     essentials: 2_000,
-    heating: if coach.heating is :on { coach.heater } else { 0 },
-    charging: min(5_000, coach.battery.capacity * 60 - coach.battery.charge),
+    heating: if coach.heating is :off or is_failed(vehicle, :heater) { 0 } else { coach.heater },
+    charging: if is_failed(vehicle, :battery) { 0 } else { min(5_000, room) },
   }
 }
 
@@ -125,16 +177,21 @@ pub spec fn is_later(now: Train, was: Train, minutes: Int) -> Bool {
   }
 }
 
-// A battery gains its share of the charging, and loses what its coach's essentials lack.
 pub spec fn is_a_minute_later(now: Train, was: Train) -> Bool {
   demands = was.vehicles.map(each => wanted_by(each))
   has_waited(now, was) and every i in 0..was.vehicles.size {
     any share: Load {
-      lack = demands[i].essentials - share.essentials
       is_fair(share, demands[i], demands, was.supply())
-        and charge_of(now.vehicles[i]) == max(0, charge_of(was.vehicles[i]) + share.charging - lack)
+        and charge_of(now.vehicles[i]) == charge_after_a_minute(was.vehicles[i], share)
     }
   }
+}
+
+// A sound battery gains its share of the charging, and loses what its coach's essentials lack.
+spec fn charge_after_a_minute(vehicle: Vehicle, share: Load) -> Int {
+  if is_failed(vehicle, :battery) { return charge_of(vehicle) }
+  lack = wanted_by(vehicle).essentials - share.essentials
+  max(0, charge_of(vehicle) + share.charging - lack)
 }
 
 spec fn is_same_but_for_charge(now: Vehicle, was: Vehicle) -> Bool {

@@ -1,5 +1,6 @@
 // One locomotive or coach. The ranges are generous for any real one.
 import ./battery { Battery }
+import ./fault { Condition, Conditions, Part }
 import ./platform { Side }
 import ./power { Load, Watts }
 
@@ -58,6 +59,7 @@ pub data Vehicle {
   kind: Kind,
   facing: Facing = :forward,
   released: OwnSide? = none,  // The side whose passenger doors are unlocked.
+  conditions: Conditions = Conditions {},
 }
 
 // Returns the same vehicle, as it's seen from its train's other end.
@@ -65,9 +67,22 @@ pub fn Vehicle.turned(self) -> Vehicle {
   Vehicle { ..self, facing: if @facing is :forward { :backward } else { :forward } }
 }
 
+pub fn Vehicle.has_part(self, part: Part) -> Bool {
+  match part {
+    :heater | :battery => @kind is :coach(_)
+    :supply => @kind is :locomotive(_)
+  }
+}
+
+pub fn Vehicle.has_failed(self, part: Part) -> Bool { @conditions.get(part) is :failed }
+
+pub fn Vehicle.set_condition(edit self, part: Part, condition: Condition) {
+  @conditions.set(part, condition)
+}
+
 pub fn Vehicle.supply(self) -> Watts {
   match @kind {
-    :locomotive(supply) => supply
+    :locomotive(supply) => if @has_failed(:supply) { 0 } else { supply }
     :coach(_) => 0
   }
 }
@@ -76,7 +91,7 @@ pub fn Vehicle.demand(self) -> Load {
   :coach(coach) = @kind else return Load {}
   Load {
     essentials: essential_watts,
-    heating: if coach.heating is :on { coach.heater } else { 0 },
-    charging: coach.battery.demand(),
+    heating: if coach.heating is :on and not @has_failed(:heater) { coach.heater } else { 0 },
+    charging: if @has_failed(:battery) { 0 } else { coach.battery.demand() },
   }
 }

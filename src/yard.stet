@@ -1,12 +1,13 @@
 // All of the trains, each under the id of its present formation.
+import ./fault { Condition, Part }
 import ./formation { Formation, Serial }
 import ./refusal { Refusal }
 import ./train { Control, End, Train }
 import ./train_spec { is_same_order }
 import ./vehicle { Centimeters, Kind, Name }
 import ./yard_spec {
-  has_added, has_advanced, has_applied, has_coupled, has_replaced, has_reversed, has_split,
-  must_add, must_apply, must_couple, must_reverse, must_split,
+  has_added, has_advanced, has_changed_part, has_part, has_applied, has_coupled, has_replaced,
+  has_reversed, has_split, must_add, must_apply, must_couple, must_reverse, must_split,
 }
 
 // Every change works on a copy of the yard, and this quota keeps that quick.
@@ -93,6 +94,20 @@ pub fn Yard.apply(edit self, id: Formation, control: Control) {
 
   edit train = @trains.get(id) else fail Refusal.stale
   train.apply(control)
+}
+
+// Fails or repairs a vehicle's part, in whichever train it is.
+pub fn Yard.set_condition(edit self, name: Name, part: Part, condition: Condition) {
+  claim succeeds == has_part(old self, name, part)
+  claim if succeeds { has_changed_part(self, old self, name, part, condition) }
+  claim if appearances(old @trains, name) == 0 {
+    fails Refusal.no_such_vehicle
+  } else {
+    succeeds or fails Refusal.no_such_part
+  }
+
+  id = @formation_with(name) else fail Refusal.no_such_vehicle
+  @trains[id].set_condition(name, part, condition)
 }
 
 // Lets time pass for every train.

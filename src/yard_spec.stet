@@ -1,10 +1,11 @@
 // The terms that the claims about the yard are written in: when each command has to be accepted,
 // and all that it then does. They call none of the code that they judge.
+import ./fault { Condition, Part }
 import ./formation { Formation }
 import ./train { Control, End }
 import ./train_spec {
-  can_split, has_obeyed, has_waited, is_coupling, is_later, is_reversal, is_split, must_obey,
-  stands_locked,
+  can_split, has_equipment, has_obeyed, has_set_condition, has_waited, is_coupling, is_later,
+  is_reversal, is_split, must_obey, stands_locked,
 }
 import ./vehicle { Centimeters, Kind, Name, Vehicle }
 import ./yard { Yard }
@@ -52,6 +53,30 @@ pub spec fn has_applied(now: Yard, was: Yard, id: Formation, control: Control) -
   old_train = was.trains.get(id) else return false
   has_obeyed(train, old_train, control) and every other: Formation {
     other == id or now.trains.get(other) == was.trains.get(other)
+  }
+}
+
+// ## FAULT and REPAIR
+
+pub spec fn has_part(yard: Yard, name: Name, part: Part) -> Bool {
+  any _, train in yard.trains { has_equipment(train, name, part) }
+}
+
+// Every train keeps its id, and one without that vehicle is as it was.
+pub spec fn has_changed_part(
+  now: Yard,
+  was: Yard,
+  name: Name,
+  part: Part,
+  condition: Condition,
+) -> Bool {
+  every id: Formation {
+    if was.trains.get(id) is some(old_train) {
+      now.trains.get(id) is some(train)
+        and has_set_condition(train, old_train, name, part, condition)
+    } else {
+      not now.trains.has(id)
+    }
   }
 }
 
