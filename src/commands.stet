@@ -1,7 +1,9 @@
 // The requests that change the yard.
 import ./formation { Formation }
 import ./protocol { Command }
+import ./protocol_spec { spells_control_reply }
 import ./refusal { Refusal }
+import ./train_spec { failed_positions }
 import ./yard { Yard }
 import ./yard_spec {
   has_added, has_advanced, has_changed_part, has_part, has_applied, has_coupled, has_replaced,
@@ -38,7 +40,8 @@ pub fn run(edit yard: Yard, command: Command) -> Text {
       :reverse(id) => any made: Formation {
         result == "OK {made}" and has_reversed(yard, old yard, id, made)
       }
-      :control(id, control) => result == "OK" and has_applied(yard, old yard, id, control)
+      :control(id, control) => has_applied(yard, old yard, id, control)
+        and spells_control_reply(result, failed_positions((old yard).trains[id], control))
       :set_condition(name, part, condition) =>
         result == "OK" and has_changed_part(yard, old yard, name, part, condition)
       :advance(minutes) => result == "OK" and has_advanced(yard, old yard, minutes)
@@ -60,10 +63,7 @@ pub fn run(edit yard: Yard, command: Command) -> Text {
       "OK {front} {rear}"
     }
     :reverse(id) => "OK {yard.reverse(id)}"
-    :control(id, control) => {
-      yard.apply(id, control)
-      "OK"
-    }
+    :control(id, control) => control_reply(yard.apply(id, control))
     :set_condition(name, part, condition) => {
       yard.set_condition(name, part, condition)
       "OK"
@@ -73,6 +73,13 @@ pub fn run(edit yard: Yard, command: Command) -> Text {
       "OK"
     }
   }
+}
+
+fn control_reply(failed: [Int]) -> Text {
+  claim spells_control_reply(result, failed)
+
+  if failed.is_empty() { return "OK" }
+  "OK failed={failed.map(position => "{position}").join(",")}"
 }
 
 spec fn is_stale(yard: Yard, command: Command) -> Bool {

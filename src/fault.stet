@@ -1,6 +1,9 @@
 // The equipment that can fail.
 
+// A door is named by its coach's own side.
 pub table Part | word: Str {
+  door_left    | "door-left"
+  door_right   | "door-right"
   heater       | "heater"
   battery      | "battery"
   supply       | "supply"
@@ -12,6 +15,8 @@ pub type Condition = sound | failed
 
 // The condition of each of a vehicle's parts. One that the vehicle lacks counts as sound.
 pub data Conditions {
+  door_left: Condition = :sound,
+  door_right: Condition = :sound,
   heater: Condition = :sound,
   battery: Condition = :sound,
   supply: Condition = :sound,
@@ -19,6 +24,8 @@ pub data Conditions {
 
 pub fn Conditions.get(self, part: Part) -> Condition {
   match part {
+    :door_left => @door_left
+    :door_right => @door_right
     :heater => @heater
     :battery => @battery
     :supply => @supply
@@ -27,6 +34,8 @@ pub fn Conditions.get(self, part: Part) -> Condition {
 
 pub fn Conditions.set(edit self, part: Part, condition: Condition) {
   match part {
+    :door_left => @door_left = condition
+    :door_right => @door_right = condition
     :heater => @heater = condition
     :battery => @battery = condition
     :supply => @supply = condition

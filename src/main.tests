@@ -136,3 +136,15 @@ test "when the driver departs as the crew releases the doors, only one of them s
     expect replies == if is_released { ["ERR doors_released", "OK"] } else { ["OK", "ERR moving"] }
   })
 }
+
+test "a door that fails as the crew releases it ends up locked, even if the train is reversed" {
+  with_server(() => {
+    set_up_train()
+    expect send("crew", "PLATFORM t-3 left 0 4600") == "OK"
+    replies = race(["FAULT sleeper door-left", "RELEASE t-3 all left", "REVERSE t-3"])
+    expect replies.join(", ") is "OK, OK, OK t-4" | "OK, ERR door_fault, OK t-4"
+      | "OK, ERR stale, OK t-4"
+    expect send("crew", "DOORS t-4") == "OK 1\n1 sleeper alongside=yes released=none own_side=none"
+    expect send("crew", "RELEASE t-4 all right") == "ERR door_fault"
+  })
+}

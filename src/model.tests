@@ -21,7 +21,7 @@ data Car {
   faults: List<Text> = [],
 }
 
-const parts: List<Text> = ["heater", "battery", "supply"]
+const parts: List<Text> = ["door-left", "door-right", "heater", "battery", "supply"]
 
 data Quay { side: Compass, west: Int, east: Int }
 
@@ -59,6 +59,8 @@ fn Rake.is_at_quay(self, car: Car) -> Bool {
 fn hand(faces_east: Bool, side: Compass) -> Text {
   if faces_east == (side is :north) { "left" } else { "right" }
 }
+
+fn Car.door_to(self, side: Compass) -> Text { "door-{hand(@faces_east, side)}" }
 
 fn Rake.describe_quay(self, quay: Quay, separator: Str) -> Text {
   (from, to) = if @heads_east {
@@ -379,12 +381,16 @@ fn Model.release(edit self, at: Int) -> Exchange {
   quay = rake.quay else return Exchange { request, reply: "ERR no_platform" }
   if quay.side != side { return Exchange { request, reply: "ERR wrong_side" } }
 
-  opening = target.coaches.filter(car => rake.is_at_quay(car))
+  alongside = target.coaches.filter(car => rake.is_at_quay(car))
+  if alongside.is_empty() { return Exchange { request, reply: "ERR off_platform" } }
+  stuck = alongside.filter(car => not car.works(car.door_to(side)))
+  if stuck == alongside { return Exchange { request, reply: "ERR door_fault" } }
   for edit car in rake.cars {
-    if opening.has(car) { car.open = side }
+    if alongside.has(car) and not stuck.has(car) { car.open = side }
   }
 
-  Exchange { request, reply: if opening.is_empty() { "ERR off_platform" } else { "OK" } }
+  positions = stuck.map(car => "{rake.position(car)}").join(",")
+  Exchange { request, reply: if stuck.is_empty() { "OK" } else { "OK failed={positions}" } }
 }
 
 fn Model.fail_or_repair(edit self, at: Int) -> Exchange {
@@ -399,6 +405,7 @@ fn Model.fail_or_repair(edit self, at: Int) -> Exchange {
   if car.is_coach == (part == "supply") { return Exchange { request, reply: "ERR no_such_part" } }
 
   if verb == "FAULT" { car.faults.push(part) } else { car.faults.retain(each => each != part) }
+  if verb == "FAULT" and car.open is some(side) and car.door_to(side) == part { car.open = none }
   Exchange { request, reply: "OK" }
 }
 

@@ -95,6 +95,8 @@ spec fn spells_side(word: [u8], side: Side) -> Bool {
 
 pub spec fn spells_part(word: [u8], part: Part) -> Bool {
   match part {
+    :door_left => word == "door-left"
+    :door_right => word == "door-right"
     :heater => word == "heater"
     :battery => word == "battery"
     :supply => word == "supply"
@@ -106,4 +108,13 @@ spec fn spells_target(word: [u8], target: Target) -> Bool {
     :all => word == "all"
     :position(position) => parsed_int(word) == position
   }
+}
+
+// The reply to a control that was accepted, given the positions whose doors had failed.
+pub spec fn spells_control_reply(reply: [u8], failed: [Int]) -> Bool {
+  if failed.size == 0 { reply == "OK" } else { reply == "OK failed=" + comma_separated(failed) }
+}
+
+spec fn comma_separated(numbers: [Int]) -> [u8] {
+  numbers.map(number => signed_decimal(number)).join(",")
 }

@@ -16,3 +16,4 @@ pub type Refusal =
   | no_platform       // The train isn't known to be at a platform.
   | wrong_side        // The platform is on the other side.
   | off_platform      // None of the coaches that were asked for is wholly alongside the platform.
+  | door_fault        // Each of those that is alongside has a failed door on the platform's side.

@@ -456,6 +456,55 @@ test "a locomotive fails at speed, and an isolated battery neither drains nor ch
     """)
 }
 
+test "a door that fails locks, and stays locked after its repair" {
+  play("""
+    > PLATFORM demo-5 left -1000 8000
+    > RELEASE demo-5 all left
+    > FAULT couchette door-left
+    > FAULT sleeper door-left
+    > REPAIR sleeper door-left
+    > DOORS demo-5
+    OK 2
+    2 sleeper alongside=yes released=none own_side=none
+    3 couchette alongside=yes released=left own_side=right
+    """)
+}
+
+test "a failed door counts only if its coach is alongside" {
+  play("""
+    > PLATFORM demo-5 left 0 5000
+    > FAULT couchette door-right
+    > RELEASE demo-5 3 left
+    ERR off_platform
+    > RELEASE demo-5 all left
+    > FAULT sleeper door-left
+    > RELEASE demo-5 all right
+    ERR wrong_side
+    > RELEASE demo-5 all left
+    ERR door_fault
+    > SPEED demo-5 80
+    """)
+}
+
+test "a release names the failed doors, in order, and opens the others" {
+  set_up_night_train()
+  set_up(["FAULT seats door-left", "FAULT couchette door-right", "FAULT sleeper door-right"])
+  set_up(["PLATFORM t-7 left 0 9800"])
+  expect ask("RELEASE t-7 2 left") == "OK"
+  expect ask("RELEASE t-7 all left") == "OK failed=3,4"
+  expect released("t-7") == "sleeper"
+
+  set_up(["REVERSE t-7", "REPAIR couchette door-right"])
+  expect ask("RELEASE t-8 all right") == "OK failed=1"
+  expect released("t-8") == "couchette sleeper"
+}
+
+test "repairing a sound door leaves it released" {
+  set_up_night_train()
+  set_up(["PLATFORM t-7 left 0 9800", "RELEASE t-7 2 left", "REPAIR sleeper door-left"])
+  expect released("t-7") == "sleeper"
+}
+
 // ## Everything together
 
 test "every reply and report agrees with a model that sees the yard from the ground" (seed: u64) {

@@ -4,9 +4,9 @@ import ./platform { Platform, Side }
 import ./power { Load, Watts, is_fair, total_of }
 import ./refusal { Refusal }
 import ./train_spec {
-  can_split, has_equipment, has_set_condition, is_a_minute_later, is_later, has_obeyed, has_waited,
-  is_all_locked, is_coupling, is_failed, is_reversal, is_split, lies_along, looks_onto, must_obey,
-  span, stands_locked, wanted_by,
+  can_split, door_has_failed, failed_positions, has_equipment, has_set_condition, is_a_minute_later,
+  is_later, has_obeyed, has_waited, is_all_locked, is_barred, is_coupling, is_failed, is_reversal,
+  is_split, lies_along, looks_onto, must_obey, span, stands_locked, wanted_by,
 }
 import ./vehicle { Centimeters, Coach, Destination, Kind, Name, OwnSide, Switch, Vehicle, own_side }
 
@@ -32,6 +32,10 @@ pub type Train {
         and looks_onto(@vehicles[i], door, platform)
         and lies_along(@vehicles, i, platform)
     }
+  }
+  // A failed door is never unlocked.
+  claim every vehicle in @vehicles {
+    if vehicle.released is some(door) { not door_has_failed(vehicle, door) }
   }
   // DOORS lists only coaches, so an unlocked door on a locomotive would go unseen.
   claim every vehicle in @vehicles { vehicle.released is none or vehicle.kind is :coach(_) }
@@ -66,9 +70,11 @@ pub type Control =
   | route(target: Target, destination: Destination)
   | heat(target: Target, switch: Switch)
 
-pub fn Train.apply(edit self, control: Control) {
+// Returns the positions of the coaches that a failed door kept from obeying.
+pub fn Train.apply(edit self, control: Control) -> List<Int> {
   claim succeeds == must_obey(old self, control)
   claim if succeeds { has_obeyed(self, old self, control) } else { self == old self }
+  claim if succeeds { result == failed_positions(old self, control) }
 
   // Whatever state a train is in, its crew can stop it and lock it.
   claim if control is :set_speed(0) { succeeds and @speed == 0 }
@@ -80,12 +86,14 @@ pub fn Train.apply(edit self, control: Control) {
   match control {
     :set_speed(speed) => @set_speed(speed)
     :set_platform(platform) => @set_platform(platform)
-    :release(target, side) => @release(target, side)
+    :release(target, side) => return @release(target, side)
     :lock(target) => @lock(target)
     :route(target, destination) =>
       @edit_coaches(target, coach => { coach.destination = destination })
     :heat(target, switch) => @edit_coaches(target, coach => { coach.heating = switch })
   }
+
+  []
 }
 
 fn Target.includes(self, index: Size) -> Bool {
@@ -145,13 +153,16 @@ pub fn Train.is_alongside(self, index: Size) -> Bool {
     and platform.covers(length_of(@vehicles[..index]), @vehicles[index].length)
 }
 
-// Unlocks one side of those of the target's coaches that are alongside the platform.
-fn Train.release(edit self, target: Target, side: Side) {
+// Unlocks one side of those of the target's coaches that are alongside the platform. Returns the
+// positions of any whose door there has failed, and so stays locked.
+fn Train.release(edit self, target: Target, side: Side) -> List<Int> {
   // Nobody is kept from a door that's safe to open, and no other coach is touched.
   claim if old @speed == 0 and old @platform is some(platform) and platform.side == side {
     every i in 0..@vehicles.size {
       is_wanted = (target is :all or target == :position(i + 1)) and @vehicles[i].kind is :coach(_)
-      if is_wanted and lies_along(@vehicles, i, platform) {
+      if is_wanted
+          and lies_along(@vehicles, i, platform)
+          and not is_barred(@vehicles[i], platform) {
         succeeds and @vehicles[i].released is not none
       } else {
         @vehicles[i] == (old @vehicles)[i]
@@ -166,14 +177,27 @@ fn Train.release(edit self, target: Target, side: Side) {
   platform = @platform else fail Refusal.no_platform
   if side != platform.side { fail Refusal.wrong_side }
 
-  opens = List.filled_by(@vehicles.size, index => {
+  wanted = List.filled_by(@vehicles.size, index => {
     target.includes(index) and @vehicles[index].kind is :coach(_) and @is_alongside(index)
   })
 
-  if not opens.has(true) { fail Refusal.off_platform }
+  if not wanted.has(true) { fail Refusal.off_platform }
+  opens = List.filled_by(
+    @vehicles.size,
+    index => wanted[index] and not @vehicles[index].has_failed_door(side),
+  )
+  if not opens.has(true) { fail Refusal.door_fault }
+
+  var failed = List<Int>()
   for index, edit vehicle in @vehicles {
-    if opens[index] { vehicle.released = own_side(vehicle.facing, side) }
+    if opens[index] {
+      vehicle.released = own_side(vehicle.facing, side)
+    } else if wanted[index] {
+      failed.push(index + 1)
+    }
   }
+
+  failed
 }
 
 fn Train.lock(edit self, target: Target) {

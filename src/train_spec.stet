@@ -22,6 +22,15 @@ pub spec fn lies_along(vehicles: [Vehicle], index: Int, platform: Platform) -> B
 
 pub spec fn span(vehicles: [Vehicle]) -> Int { vehicles.sum(each => each.length) }
 
+pub spec fn door_has_failed(vehicle: Vehicle, door: OwnSide) -> Bool {
+  is_failed(vehicle, if door is :left { :door_left } else { :door_right })
+}
+
+// Whether the door that looks onto the platform has failed.
+pub spec fn is_barred(vehicle: Vehicle, platform: Platform) -> Bool {
+  door_has_failed(vehicle, if looks_onto(vehicle, :left, platform) { :left } else { :right })
+}
+
 pub spec fn is_all_locked(train: Train) -> Bool {
   every vehicle in train.vehicles { vehicle.released is none }
 }
@@ -47,13 +56,30 @@ pub spec fn must_obey(train: Train, control: Control) -> Bool {
       and train.platform is some(platform)
       and platform.side == side
       and any i in 0..train.vehicles.size {
-        is_addressed(train, target, i) and lies_along(train.vehicles, i, platform)
+        is_addressed(train, target, i)
+          and lies_along(train.vehicles, i, platform)
+          and not is_barred(train.vehicles[i], platform)
       }
     :lock(target) | :route(target, _) | :heat(target, _) => match target {
       :all => true
       :position(position) => is_addressed(train, target, position - 1)
     }
   }
+}
+
+// The positions of the coaches that a control would have released, but for a failed door.
+pub spec fn failed_positions(train: Train, control: Control) -> [Int] {
+  :release(target, _) = control else return []
+  platform = train.platform else return []
+  range_list(0, train.vehicles.size)
+    .filter(i => is_held_shut(train, target, platform, i))
+    .map(i => i + 1)
+}
+
+spec fn is_held_shut(train: Train, target: Target, platform: Platform, index: Int) -> Bool {
+  is_addressed(train, target, index)
+    and lies_along(train.vehicles, index, platform)
+    and is_barred(train.vehicles[index], platform)
 }
 
 // Whether a train has done all that a control asked for, and nothing else.
@@ -75,7 +101,8 @@ spec fn vehicle_has_obeyed(now: Vehicle, train: Train, index: Int, control: Cont
   :coach(coach) = was.kind else return now == was
   match control {
     :release(target, _) if is_addressed(train, target, index) => if train.platform is some(platform)
-        and lies_along(train.vehicles, index, platform) {
+        and lies_along(train.vehicles, index, platform)
+        and not is_barred(was, platform) {
       now.released is some(door)
         and looks_onto(was, door, platform)
         and now == Vehicle { ..was, released: door }
@@ -95,6 +122,8 @@ spec fn vehicle_has_obeyed(now: Vehicle, train: Train, index: Int, control: Cont
 
 pub spec fn is_failed(vehicle: Vehicle, part: Part) -> Bool {
   match part {
+    :door_left => vehicle.conditions.door_left is :failed
+    :door_right => vehicle.conditions.door_right is :failed
     :heater => vehicle.conditions.heater is :failed
     :battery => vehicle.conditions.battery is :failed
     :supply => vehicle.conditions.supply is :failed

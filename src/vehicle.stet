@@ -39,6 +39,10 @@ pub fn train_side(facing: Facing, own: OwnSide) -> Side {
   if own_side(facing, :left) == own { :left } else { :right }
 }
 
+pub fn OwnSide.door(self) -> Part {
+  if self is :left { :door_left } else { :door_right }
+}
+
 pub type Switch = on | off
 
 pub data Coach { destination: Destination, heater: Watts, battery: Battery, heating: Switch = :on }
@@ -69,15 +73,21 @@ pub fn Vehicle.turned(self) -> Vehicle {
 
 pub fn Vehicle.has_part(self, part: Part) -> Bool {
   match part {
-    :heater | :battery => @kind is :coach(_)
+    :door_left | :door_right | :heater | :battery => @kind is :coach(_)
     :supply => @kind is :locomotive(_)
   }
 }
 
 pub fn Vehicle.has_failed(self, part: Part) -> Bool { @conditions.get(part) is :failed }
 
+pub fn Vehicle.has_failed_door(self, side: Side) -> Bool {
+  @has_failed(own_side(@facing, side).door())
+}
+
+// A door that fails locks at once, and its repair doesn't release it again.
 pub fn Vehicle.set_condition(edit self, part: Part, condition: Condition) {
   @conditions.set(part, condition)
+  if @released is some(side) and @has_failed(side.door()) { @released = none }
 }
 
 pub fn Vehicle.supply(self) -> Watts {

@@ -3,7 +3,7 @@ import ./fault { Condition, Part }
 import ./formation { Formation, Serial }
 import ./refusal { Refusal }
 import ./train { Control, End, Train }
-import ./train_spec { is_same_order }
+import ./train_spec { failed_positions, is_same_order }
 import ./vehicle { Centimeters, Kind, Name }
 import ./yard_spec {
   has_added, has_advanced, has_changed_part, has_part, has_applied, has_coupled, has_replaced,
@@ -87,10 +87,12 @@ pub fn Yard.remove(edit self, id: Formation) -> Train {
   @trains.swap_remove(id) else fail Refusal.stale
 }
 
-pub fn Yard.apply(edit self, id: Formation, control: Control) {
+// Returns the positions of the coaches that a failed door kept from obeying.
+pub fn Yard.apply(edit self, id: Formation, control: Control) -> List<Int> {
   claim if not (old @trains).has(id) { fails Refusal.stale }
   claim succeeds == must_apply(old self, id, control)
   claim if succeeds { has_applied(self, old self, id, control) }
+  claim if succeeds { result == failed_positions((old @trains)[id], control) }
 
   edit train = @trains.get(id) else fail Refusal.stale
   train.apply(control)
