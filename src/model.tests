@@ -149,6 +149,15 @@ fn Rake.destinations_report(self) -> Exchange {
   listing("DESTINATIONS t-{@id}", "", rows)
 }
 
+fn Rake.faults_report(self) -> Exchange {
+  rows = @in_order().flat_map(car => parts.filter(part => not car.works(part)).map(part => {
+    side = Compass.all.first_where(each => car.door_to(each) == part)
+    "{@position(car)} {car.name} {part}{side.map(it => " side={hand(@heads_east, it)}") else ""}"
+  }))
+
+  listing("FAULTS t-{@id}", "", rows)
+}
+
 // Returns everything that a caller could ask now.
 pub fn Model.reports(self) -> List<Exchange> {
   var reports = List<Exchange>(), rows = List<Text>()
@@ -158,6 +167,7 @@ pub fn Model.reports(self) -> List<Exchange> {
       rake.doors_report(),
       rake.power_report(),
       rake.destinations_report(),
+      rake.faults_report(),
     ])
     for car in rake.cars {
       reports.push(Exchange { request: "FIND {car.name}", reply: "OK t-{rake.id}" })
@@ -265,6 +275,7 @@ fn Model.use_stale_id(edit self, at: Int) -> Exchange {
     "DOORS ?",
     "POWER ?",
     "DESTINATIONS ?",
+    "FAULTS ?",
   ]
   form = forms[@rng.below(forms.size)]
   Exchange { request: form.replace("?", ids[@rng.below(ids.size)]), reply: "ERR stale" }

@@ -22,6 +22,7 @@ pub type Query =
   | doors(Formation)
   | destinations(Formation)
   | power(Formation)
+  | faults(Formation)
 
 pub type Command =
   | add(name: Name, length: Centimeters, kind: Kind)
@@ -74,6 +75,7 @@ pub fn parse(line: [u8]) -> Request {
     ["DOORS", id] => :query(:doors(parse_id(id)))
     ["DESTINATIONS", id] => :query(:destinations(parse_id(id)))
     ["POWER", id] => :query(:power(parse_id(id)))
+    ["FAULTS", id] => :query(:faults(parse_id(id)))
     [word, ..] if is_verb(word) => fail Refusal.arguments
     else => fail Refusal.unknown
   }
@@ -82,7 +84,7 @@ pub fn parse(line: [u8]) -> Request {
 fn is_verb(word: Str) -> Bool {
   word is "LOCO" | "COACH" | "REMOVE" | "TRAINS" | "FIND" | "TRAIN" | "COUPLE" | "SPLIT" | "REVERSE"
     | "SPEED" | "PLATFORM" | "RELEASE" | "LOCK" | "DOORS" | "ROUTE" | "DESTINATIONS" | "HEAT"
-    | "POWER" | "ADVANCE" | "FAULT" | "REPAIR"
+    | "POWER" | "ADVANCE" | "FAULT" | "REPAIR" | "FAULTS"
 }
 
 fn to_train(id: Str, control: Control) -> Request { :command(:control(parse_id(id), control)) }

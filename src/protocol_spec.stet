@@ -20,6 +20,7 @@ spec fn spells_query(words: [[u8]], query: Query) -> Bool {
     :doors(id) => has_form(words, "DOORS", 1) and spells_id(words[1], id)
     :destinations(id) => has_form(words, "DESTINATIONS", 1) and spells_id(words[1], id)
     :power(id) => has_form(words, "POWER", 1) and spells_id(words[1], id)
+    :faults(id) => has_form(words, "FAULTS", 1) and spells_id(words[1], id)
   }
 }
 

@@ -1,4 +1,5 @@
 // The requests that only read the yard.
+import ./fault { Part }
 import ./protocol { Query }
 import ./refusal { Refusal }
 import ./train { Train }
@@ -10,7 +11,9 @@ pub fn run(yard: Yard, query: Query) -> Text {
   claim match query {
     :trains => succeeds
     :find(name) => succeeds == any _, train in yard.trains { train.appearances(name) > 0 }
-    :train(id) | :doors(id) | :destinations(id) | :power(id) => if yard.trains.has(id) {
+    :train(id) | :doors(id) | :destinations(id) | :power(id) | :faults(id) => if yard.trains.has(
+      id
+    ) {
       succeeds
     } else {
       fails Refusal.stale
@@ -24,6 +27,7 @@ pub fn run(yard: Yard, query: Query) -> Text {
     :doors(id) => list_doors(yard.train(id))
     :destinations(id) => list_destinations(yard.train(id))
     :power(id) => list_power(yard.train(id))
+    :faults(id) => list_faults(yard.train(id))
   }
 }
 
@@ -99,4 +103,22 @@ fn list_power(train: Train) -> Text {
   wanted = train.vehicles.sum(vehicle => vehicle.demand().total())
   used = shares.sum(share => share.total())
   listing(rows, ["supply={train.supply()}", "wanted={wanted}", "used={used}"])
+}
+
+fn list_faults(train: Train) -> Text {
+  var rows = List<Text>()
+  for index, vehicle in train.vehicles {
+    for part in Part.all {
+      if not vehicle.has_failed(part) { continue }
+      side = match part {
+        :door_left => " side={train_side(vehicle.facing, :left).name}"
+        :door_right => " side={train_side(vehicle.facing, :right).name}"
+        else => ""
+      }
+
+      rows.push("{index + 1} {vehicle.name} {part.word}{side}")
+    }
+  }
+
+  listing(rows)
 }

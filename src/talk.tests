@@ -81,7 +81,7 @@ test "a line that isn't UTF-8 isn't a request" {
 
 test "every verb is still known when it has too many words" {
   verbs = "LOCO COACH REMOVE COUPLE SPLIT REVERSE SPEED PLATFORM RELEASE LOCK HEAT ROUTE ADVANCE"
-    + " FAULT REPAIR FIND TRAINS TRAIN DOORS POWER DESTINATIONS"
+    + " FAULT REPAIR FIND TRAINS TRAIN DOORS POWER DESTINATIONS FAULTS"
   for verb in verbs.words() {
     expect (verb, ask("{verb} 1 2 3 4 5 6")) == (verb, "ERR arguments")
   }
@@ -183,6 +183,7 @@ test "an earlier formation stays stale, even when the train is put back as it wa
     "DESTINATIONS t-7",
     "HEAT t-7 2 off",
     "POWER t-7",
+    "FAULTS t-7",
   ] {
     expect (line, ask(line)) == (line, "ERR stale")
   }
@@ -503,6 +504,44 @@ test "repairing a sound door leaves it released" {
   set_up_night_train()
   set_up(["PLATFORM t-7 left 0 9800", "RELEASE t-7 2 left", "REPAIR sleeper door-left"])
   expect released("t-7") == "sleeper"
+}
+
+test "a failed door in a backward coach stays locked, and follows a reversal" {
+  play("""
+    > PLATFORM demo-5 left -1000 8000
+    > FAULT couchette door-right
+    > RELEASE demo-5 3 left
+    ERR door_fault
+    > RELEASE demo-5 all left
+    OK failed=3
+    > DOORS demo-5
+    OK 2
+    2 sleeper alongside=yes released=left own_side=left
+    3 couchette alongside=yes released=none own_side=none
+    > REVERSE demo-5
+    OK demo-6
+    > FAULTS demo-6
+    OK 1
+    1 couchette door-right side=right
+    > FAULTS demo-5
+    ERR stale
+    """)
+}
+
+test "a refused fault, and the repair of a sound part, change nothing" {
+  play("""
+    > FAULT nobody wheel
+    ERR bad_value
+    > FAULT nobody heater
+    ERR no_such_vehicle
+    > FAULT taurus heater
+    ERR no_such_part
+    > REPAIR sleeper supply
+    ERR no_such_part
+    > REPAIR sleeper heater
+    > FAULTS demo-5
+    OK 0
+    """)
 }
 
 // ## Everything together
