@@ -1,12 +1,13 @@
 // The equipment that can fail.
 
-// A door is named by its coach's own side.
+// A door is named by its coach's own side. FAULTS lists a vehicle's parts in this order.
 pub table Part | word: Str {
   door_left    | "door-left"
   door_right   | "door-right"
   heater       | "heater"
   battery      | "battery"
   supply       | "supply"
+  line         | "line"
 }
 
 pub fn Part.read(word: Str) -> Part? { Part.all.first_where(part => part.word == word) }
@@ -20,6 +21,7 @@ pub data Conditions {
   heater: Condition = :sound,
   battery: Condition = :sound,
   supply: Condition = :sound,
+  line: Condition = :sound,
 }
 
 pub fn Conditions.get(self, part: Part) -> Condition {
@@ -29,6 +31,7 @@ pub fn Conditions.get(self, part: Part) -> Condition {
     :heater => @heater
     :battery => @battery
     :supply => @supply
+    :line => @line
   }
 }
 
@@ -39,5 +42,6 @@ pub fn Conditions.set(edit self, part: Part, condition: Condition) {
     :heater => @heater = condition
     :battery => @battery = condition
     :supply => @supply = condition
+    :line => @line = condition
   }
 }

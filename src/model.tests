@@ -21,7 +21,7 @@ data Car {
   faults: List<Text> = [],
 }
 
-const parts: List<Text> = ["door-left", "door-right", "heater", "battery", "supply"]
+const parts: List<Text> = ["door-left", "door-right", "heater", "battery", "supply", "line"]
 
 data Quay { side: Compass, west: Int, east: Int }
 
@@ -80,14 +80,31 @@ fn Car.wants(self) -> List<Int> {
   [2000, heating, if @works("battery") { min(5000, @spent) } else { 0 }]
 }
 
+// Returns the cars that have a sound line all the way to this one, its own and theirs included.
+fn Rake.wired_to(self, car: Car) -> List<Car> {
+  @cars.filter(other => @cars.all(each => {
+    each.works("line") or not (min(car.west, other.west) <= each.west <= max(car.west, other.west))
+  }))
+}
+
+fn strongest(cars: [Car]) -> Int {
+  cars.filter(car => not car.is_coach and car.works("supply")).map(car => car.watts).max() else 0
+}
+
+// Each section is counted at its westernmost car.
 fn Rake.supply(self) -> Int {
-  @cars.filter(car => not car.is_coach and car.works("supply")).map(car => car.watts).max() else 0
+  @cars.sum(car => {
+    wired = @wired_to(car)
+    if wired.all(other => other.west >= car.west) { strongest(wired) } else { 0 }
+  })
 }
 
 fn Rake.gets(self, coach: Car) -> List<Int> {
-  wants = @coaches().map(each => each.wants())
+  wired = @wired_to(coach)
+  if wired.is_empty() { return [0, 0, 0] }
+  wants = wired.filter(each => each.is_coach).map(each => each.wants())
   List.filled_by(3, rank => {
-    spare = max(0, @supply() - wants.sum(each => each[..rank].sum()))
+    spare = max(0, strongest(wired) - wants.sum(each => each[..rank].sum()))
     total = wants.sum(each => each[rank])
     if total <= spare { coach.wants()[rank] } else { coach.wants()[rank] * spare / total }
   })
@@ -413,7 +430,9 @@ fn Model.fail_or_repair(edit self, at: Int) -> Exchange {
   request = "{verb} {if is_known { car.name } else { "nobody" }} {part}"
   if part == "wheel" { return Exchange { request, reply: "ERR bad_value" } }
   if not is_known { return Exchange { request, reply: "ERR no_such_vehicle" } }
-  if car.is_coach == (part == "supply") { return Exchange { request, reply: "ERR no_such_part" } }
+  if part != "line" and car.is_coach == (part == "supply") {
+    return Exchange { request, reply: "ERR no_such_part" }
+  }
 
   if verb == "FAULT" { car.faults.push(part) } else { car.faults.retain(each => each != part) }
   if verb == "FAULT" and car.open is some(side) and car.door_to(side) == part { car.open = none }

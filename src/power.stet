@@ -1,4 +1,4 @@
-// Shares a limited supply among a train's vehicles.
+// Shares a limited supply among a section's vehicles.
 
 pub type Watts = Int where 0 <= it <= 10_000_000
 

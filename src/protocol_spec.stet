@@ -101,6 +101,7 @@ pub spec fn spells_part(word: [u8], part: Part) -> Bool {
     :heater => word == "heater"
     :battery => word == "battery"
     :supply => word == "supply"
+    :line => word == "line"
   }
 }
 

@@ -544,6 +544,69 @@ test "a refused fault, and the repair of a sound part, change nothing" {
     """)
 }
 
+test "a weaker locomotive takes over from a failed one, and behind a broken line" {
+  play("""
+    > LOCO vectron 1898 12000
+    OK demo-6
+    > COUPLE demo-5 rear demo-6 front
+    OK demo-7
+    > FAULT taurus supply
+    > POWER demo-7
+    OK 2 supply=12000 wanted=54000 used=12000
+    2 sleeper heater=on essentials=2000 heating=4800 charging=0 battery=10000 capacity=10000
+    3 couchette heater=on essentials=2000 heating=3200 charging=0 battery=10000 capacity=10000
+    > REPAIR taurus supply
+    > FAULT sleeper line
+    > ADVANCE 90
+    > POWER demo-7
+    OK 2 supply=56000 wanted=59000 used=12000
+    2 sleeper heater=on essentials=0 heating=0 charging=0 battery=7000 capacity=10000
+    3 couchette heater=on essentials=2000 heating=10000 charging=0 battery=10000 capacity=10000
+    """)
+}
+
+test "faults are listed in order, once each, and stay with their vehicles at a split" {
+  play("""
+    > FAULT couchette line
+    > FAULT couchette door-left
+    > FAULT couchette line
+    > FAULT taurus supply
+    > FAULTS demo-5
+    OK 3
+    1 taurus supply
+    3 couchette door-left side=right
+    3 couchette line
+    > SPLIT demo-5 2
+    OK demo-6 demo-7
+    > FAULTS demo-7
+    OK 2
+    1 couchette door-left side=right
+    1 couchette line
+    """)
+}
+
+test "a locomotive whose line is broken feeds nobody, and one with a failed supply passes power on" {
+  set_up_night_train()
+  set_up(["LOCO vectron 1900 3000", "COUPLE t-7 front t-8 rear"])
+  (faults, supply, used) = each(
+    (["FAULT taurus supply", "REPAIR taurus line"], 3000, 3000),
+    (["FAULT taurus line", "REPAIR taurus supply"], 3000, 0),
+    (["FAULT taurus line", "FAULT vectron line"], 0, 0),
+    (["FAULT taurus line", "REPAIR taurus line"], 60000, 60000),
+  )
+  set_up(faults)
+  expect heading("POWER t-9") == "OK 3 supply={supply} wanted=81000 used={used}"
+}
+
+test "a coach behind a broken line goes cold, while one ahead of it charges" {
+  set_up_night_train()
+  set_up(["FAULT taurus line", "ADVANCE 60", "REPAIR taurus line", "FAULT couchette line"])
+  expect readings("t-7", "heating") == [30000, 0, 0]
+  expect readings("t-7", "charging") == [5000, 0, 0]
+  set_up(["HEAT t-7 3 off", "ADVANCE 12"])
+  expect readings("t-7", "battery") == [9000, 7600, 7600]
+}
+
 // ## Everything together
 
 test "every reply and report agrees with a model that sees the yard from the ground" (seed: u64) {

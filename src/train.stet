@@ -1,12 +1,13 @@
 // One train, and the rules for changing it. Other modules can't write its fields.
 import ./fault { Condition, Part }
 import ./platform { Platform, Side }
-import ./power { Load, Watts, is_fair, total_of }
+import ./power { Load }
+import ./power_line
 import ./refusal { Refusal }
 import ./train_spec {
   can_split, door_has_failed, failed_positions, has_equipment, has_set_condition, is_a_minute_later,
-  is_later, has_obeyed, has_waited, is_all_locked, is_barred, is_coupling, is_failed, is_reversal,
-  is_split, lies_along, looks_onto, must_obey, span, stands_locked, wanted_by,
+  is_later, has_obeyed, has_waited, is_all_locked, is_barred, is_coupling, is_fed_by_sections,
+  is_reversal, is_split, lies_along, looks_onto, must_obey, span, stands_locked, wanted_by,
 }
 import ./vehicle { Centimeters, Coach, Destination, Kind, Name, OwnSide, Switch, Vehicle, own_side }
 
@@ -251,56 +252,13 @@ pub fn Train.destinations(self) -> Map<Destination, List<Int>> {
 
 // ## Power
 
-// Only the strongest working locomotive feeds the train.
-pub fn Train.supply(self) -> Watts {
-  claim result == 0
-    or @vehicles.any(each => each.kind == :locomotive(result) and not is_failed(each, :supply))
-  claim every vehicle in @vehicles {
-    if vehicle.kind is :locomotive(watts) and not is_failed(vehicle, :supply) { watts <= result }
-  }
-
-  var strongest: Watts = 0
-  for vehicle in @vehicles { strongest = max(strongest, vehicle.supply()) }
-
-  strongest
-}
+pub fn Train.supply(self) -> Int { power_line.total_supply(@vehicles) }
 
 // Returns the power that each vehicle gets. It's worked out afresh, so it can't be out of date.
 pub fn Train.shares(self) -> List<Load> {
-  claim result.size == @vehicles.size
-  claim result.sum(share => share.essentials + share.heating + share.charging) <= @supply()
-  claim every i in 0..@vehicles.size {
-    wanted = wanted_by(@vehicles[i])
-    result[i].essentials <= wanted.essentials
-      and result[i].heating <= wanted.heating
-      and result[i].charging <= wanted.charging
-  }
+  claim is_fed_by_sections(result, @vehicles)
 
-  // Nobody goes short while there's power to spare, apart from what's lost to rounding.
-  claim result == @vehicles.map(each => wanted_by(each))
-    or (total_of(@vehicles.map(each => wanted_by(each))) > @supply()
-      and total_of(result) > @supply() - @vehicles.size)
-
-  // No coach has to run on its battery while another is heated or charged.
-  claim if result.any(share => share.heating > 0 or share.charging > 0) {
-    every i in 0..@vehicles.size { result[i].essentials == wanted_by(@vehicles[i]).essentials }
-  }
-
-  // Nobody goes cold while a battery is charging.
-  claim if result.any(share => share.charging > 0) {
-    every i in 0..@vehicles.size {
-      if @vehicles[i].kind is :coach(coach) and coach.heating is :on {
-        result[i].heating == coach.heater
-      }
-    }
-  }
-
-  // A shortage falls on every coach alike, wherever it is in the train.
-  claim every i in 0..@vehicles.size {
-    is_fair(result[i], wanted_by(@vehicles[i]), @vehicles.map(each => wanted_by(each)), @supply())
-  }
-
-  power.share(@supply(), @vehicles.map(each => each.demand()))
+  power_line.feed(@vehicles)
 }
 
 // The power is shared again each minute, since a battery that fills leaves more for the others.

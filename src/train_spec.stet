@@ -2,7 +2,8 @@
 // judge, so that one slip can't change both.
 import ./fault { Condition, Part }
 import ./platform { Platform }
-import ./power { Load, is_fair }
+import ./power { Load, is_fair, total_of }
+import ./power_line { Section, strongest_supply }
 import ./train { Control, End, Target, Train }
 import ./vehicle { Coach, OwnSide, Vehicle }
 
@@ -127,12 +128,13 @@ pub spec fn is_failed(vehicle: Vehicle, part: Part) -> Bool {
     :heater => vehicle.conditions.heater is :failed
     :battery => vehicle.conditions.battery is :failed
     :supply => vehicle.conditions.supply is :failed
+    :line => vehicle.conditions.line is :failed
   }
 }
 
 spec fn is_fitted(vehicle: Vehicle, part: Part) -> Bool {
   match vehicle.kind {
-    :locomotive(_) => part is :supply
+    :locomotive(_) => part is :supply | :line
     :coach(_) => part is not :supply
   }
 }
@@ -183,6 +185,73 @@ pub spec fn wanted_by(vehicle: Vehicle) -> Load {
   }
 }
 
+// Whether those vehicles are a run with sound lines, which can't be made longer at either end.
+pub spec fn is_section(vehicles: [Vehicle], section: Section) -> Bool {
+  section.from < section.to <= vehicles.size
+    and (section.from == 0 or is_failed(vehicles[section.from - 1], :line))
+    and (section.to == vehicles.size or is_failed(vehicles[section.to], :line))
+    and every i in section.from..section.to { not is_failed(vehicles[i], :line) }
+}
+
+// Whether a vehicle with a broken line gets nothing, nobody gets more than they want, and each
+// section shares out its own supply. The claims on `strongest_supply` fix what that is.
+pub spec fn is_fed_by_sections(shares: [Load], vehicles: [Vehicle]) -> Bool {
+  shares.size == vehicles.size
+    and every i in 0..vehicles.size {
+      if is_failed(vehicles[i], :line) { shares[i] == Load {} }
+    }
+    and every i in 0..vehicles.size { is_wanted(shares[i], vehicles[i]) }
+    and every section: Section {
+      if is_section(vehicles, section) {
+        members = vehicles[section.from..section.to]
+        is_shared_out(shares[section.from..section.to], members, strongest_supply(members))
+      }
+    }
+}
+
+pub spec fn is_wanted(share: Load, vehicle: Vehicle) -> Bool {
+  wanted = wanted_by(vehicle)
+  share.essentials <= wanted.essentials
+    and share.heating <= wanted.heating
+    and share.charging <= wanted.charging
+}
+
+// Whether one section's vehicles have their right shares of a supply.
+pub spec fn is_shared_out(shares: [Load], vehicles: [Vehicle], supply: Int) -> Bool {
+  demands = vehicles.map(each => wanted_by(each))
+  shares.size == vehicles.size
+    and total_of(shares) <= supply
+    and every i in 0..vehicles.size { is_wanted(shares[i], vehicles[i]) }
+    // Nobody goes short while there's power to spare, apart from what's lost to rounding.
+    and (shares == demands
+      or (total_of(demands) > supply and total_of(shares) > supply - vehicles.size))
+    // A shortage falls on every coach alike, wherever it is in the section.
+    and every i in 0..vehicles.size { is_fair(shares[i], demands[i], demands, supply) }
+    and puts_essentials_first(shares, vehicles)
+    and heats_before_charging(shares, vehicles)
+}
+
+// No coach has to run on its battery while another is heated or charged.
+spec fn puts_essentials_first(shares: [Load], vehicles: [Vehicle]) -> Bool {
+  require shares.size == vehicles.size
+
+  not shares.any(share => share.heating > 0 or share.charging > 0)
+    or every i in 0..vehicles.size { shares[i].essentials == wanted_by(vehicles[i]).essentials }
+}
+
+// Nobody with a sound heater goes cold while a battery is charging.
+spec fn heats_before_charging(shares: [Load], vehicles: [Vehicle]) -> Bool {
+  require shares.size == vehicles.size
+
+  not shares.any(share => share.charging > 0) or every i in 0..vehicles.size {
+    if vehicles[i].kind is :coach(coach)
+        and coach.heating is :on
+        and not is_failed(vehicles[i], :heater) {
+      shares[i].heating == coach.heater
+    }
+  }
+}
+
 // In watt-minutes.
 pub spec fn charge_of(vehicle: Vehicle) -> Int {
   if vehicle.kind is :coach(coach) { coach.battery.charge } else { 0 }
@@ -207,11 +276,9 @@ pub spec fn is_later(now: Train, was: Train, minutes: Int) -> Bool {
 }
 
 pub spec fn is_a_minute_later(now: Train, was: Train) -> Bool {
-  demands = was.vehicles.map(each => wanted_by(each))
-  has_waited(now, was) and every i in 0..was.vehicles.size {
-    any share: Load {
-      is_fair(share, demands[i], demands, was.supply())
-        and charge_of(now.vehicles[i]) == charge_after_a_minute(was.vehicles[i], share)
+  has_waited(now, was) and any shares: List<Load> {
+    is_fed_by_sections(shares, was.vehicles) and every i in 0..was.vehicles.size {
+      charge_of(now.vehicles[i]) == charge_after_a_minute(was.vehicles[i], shares[i])
     }
   }
 }

@@ -75,6 +75,7 @@ pub fn Vehicle.has_part(self, part: Part) -> Bool {
   match part {
     :door_left | :door_right | :heater | :battery => @kind is :coach(_)
     :supply => @kind is :locomotive(_)
+    :line => true
   }
 }
 

@@ -1,0 +1,78 @@
+// A train's power line, which breaks divide into sections that are each fed on their own.
+import ./power { Load, Watts, total_of }
+import ./train_spec { is_failed, is_fed_by_sections, is_section, is_shared_out }
+import ./vehicle { Vehicle }
+
+// The vehicles at the indexes `from..to`.
+pub data Section { from: Size, to: Size }
+
+// Returns each longest run of vehicles with sound lines, once, from the leading end.
+fn sections(vehicles: [Vehicle]) -> List<Section> {
+  claim every section in result { is_section(vehicles, section) }
+  claim every section: Section {
+    if is_section(vehicles, section) { result.has(section) }
+  }
+
+  claim every i in 1..result.size { result[i - 1].to < result[i].to }
+
+  var found = List<Section>(), from: Size = 0
+  for index, vehicle in vehicles {
+    next = index + 1
+    if vehicle.has_failed(:line) {
+      from = next
+    } else if next == vehicles.size or vehicles[next].has_failed(:line) {
+      found.push(Section { from, to: next })
+    }
+  }
+
+  found
+}
+
+// Only the strongest working locomotive feeds a section.
+pub fn strongest_supply(vehicles: [Vehicle]) -> Watts {
+  claim result == 0
+    or vehicles.any(each => each.kind == :locomotive(result) and not is_failed(each, :supply))
+  claim every vehicle in vehicles {
+    if vehicle.kind is :locomotive(watts) and not is_failed(vehicle, :supply) { watts <= result }
+  }
+
+  var strongest: Watts = 0
+  for vehicle in vehicles { strongest = max(strongest, vehicle.supply()) }
+
+  strongest
+}
+
+pub fn total_supply(vehicles: [Vehicle]) -> Int {
+  sections(vehicles).sum(section => strongest_supply(vehicles[section.from..section.to]))
+}
+
+// Returns the power that each of a train's vehicles gets.
+pub fn feed(vehicles: [Vehicle]) -> List<Load> {
+  claim is_fed_by_sections(result, vehicles)
+
+  // No power crosses a break, so a section has only what one of its own locomotives can give.
+  claim every section: Section {
+    if is_section(vehicles, section) {
+      drawn = total_of(result[section.from..section.to])
+      drawn == 0 or any vehicle in vehicles[section.from..section.to] {
+        vehicle.kind is :locomotive(watts) and not is_failed(vehicle, :supply) and drawn <= watts
+      }
+    }
+  }
+
+  // ADVANCE comes here for every train each minute, so the usual case skips the work of dividing.
+  if not vehicles.any(each => each.has_failed(:line)) { return feed_section(vehicles) }
+
+  var shares = List.filled(vehicles.size, Load {})
+  for section in sections(vehicles) {
+    shares[section.from..section.to].copy_from(feed_section(vehicles[section.from..section.to]))
+  }
+
+  shares
+}
+
+fn feed_section(vehicles: [Vehicle]) -> List<Load> {
+  claim is_shared_out(result, vehicles, strongest_supply(vehicles))
+
+  power.share(strongest_supply(vehicles), vehicles.map(each => each.demand()))
+}
