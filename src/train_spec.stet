@@ -144,7 +144,8 @@ pub spec fn has_equipment(train: Train, name: Text, part: Part) -> Bool {
   any vehicle in train.vehicles { vehicle.name == name and is_fitted(vehicle, part) }
 }
 
-// Whether the named vehicle's part is in that condition, and nothing else has changed.
+// Whether the named vehicle's part is in that condition. Nothing else has changed, except that a
+// door that fails is locked.
 pub spec fn has_set_condition(
   now: Train,
   was: Train,
@@ -165,7 +166,10 @@ pub spec fn has_set_condition(
 }
 
 spec fn is_same_but_for_part(now: Vehicle, was: Vehicle, part: Part, condition: Condition) -> Bool {
-  now == Vehicle { ..was, conditions: now.conditions }
+  must_lock = condition is :failed
+    and (was.released, part) is (some(:left), :door_left) | (some(:right), :door_right)
+  released = if must_lock { none } else { was.released }
+  now == Vehicle { ..was, released, conditions: now.conditions }
     and is_failed(now, part) == (condition is :failed)
     and every other: Part {
       other == part or is_failed(now, other) == is_failed(was, other)
@@ -194,7 +198,7 @@ pub spec fn is_section(vehicles: [Vehicle], section: Section) -> Bool {
 }
 
 // Whether a vehicle with a broken line gets nothing, nobody gets more than they want, and each
-// section shares out its own supply. The claims on `strongest_supply` fix what that is.
+// section shares out its own supply.
 pub spec fn is_fed_by_sections(shares: [Load], vehicles: [Vehicle]) -> Bool {
   shares.size == vehicles.size
     and every i in 0..vehicles.size {
@@ -202,11 +206,15 @@ pub spec fn is_fed_by_sections(shares: [Load], vehicles: [Vehicle]) -> Bool {
     }
     and every i in 0..vehicles.size { is_wanted(shares[i], vehicles[i]) }
     and every section: Section {
-      if is_section(vehicles, section) {
-        members = vehicles[section.from..section.to]
-        is_shared_out(shares[section.from..section.to], members, strongest_supply(members))
-      }
+      if is_section(vehicles, section) { is_section_fed(shares, vehicles, section) }
     }
+}
+
+// The claims on `strongest_supply` fix what it returns.
+pub spec fn is_section_fed(shares: [Load], vehicles: [Vehicle], section: Section) -> Bool {
+  if not (section.from <= section.to <= min(shares.size, vehicles.size)) { return false }
+  members = vehicles[section.from..section.to]
+  is_shared_out(shares[section.from..section.to], members, strongest_supply(members))
 }
 
 pub spec fn is_wanted(share: Load, vehicle: Vehicle) -> Bool {
@@ -218,6 +226,8 @@ pub spec fn is_wanted(share: Load, vehicle: Vehicle) -> Bool {
 
 // Whether one section's vehicles have their right shares of a supply.
 pub spec fn is_shared_out(shares: [Load], vehicles: [Vehicle], supply: Int) -> Bool {
+  opaque
+
   demands = vehicles.map(each => wanted_by(each))
   shares.size == vehicles.size
     and total_of(shares) <= supply

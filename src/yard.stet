@@ -109,6 +109,18 @@ pub fn Yard.set_condition(edit self, name: Name, part: Part, condition: Conditio
   }
 
   id = @formation_with(name) else fail Refusal.no_such_vehicle
+  prove @trains[id].appearances(name) >= 1
+  prove appearances(@trains, name) <= 1
+  prove @trains[id].appearances(name) <= appearances(@trains, name)
+  prove every other, train in @trains {
+    other == id
+      or train.appearances(name) + @trains[id].appearances(name) <= appearances(@trains, name)
+  }
+
+  prove every other, train in @trains {
+    other == id or every vehicle in train.vehicles { vehicle.name != name }
+  }
+
   @trains[id].set_condition(name, part, condition)
 }
 
