@@ -1,4 +1,5 @@
 // The requests that change the yard.
+import ./fault { Part }
 import ./formation { Formation }
 import ./protocol { Command }
 import ./protocol_spec { spells_control_reply }
@@ -6,8 +7,9 @@ import ./refusal { Refusal }
 import ./train_spec { failed_positions }
 import ./yard { Yard }
 import ./yard_spec {
-  has_added, has_advanced, has_changed_part, has_part, has_applied, has_coupled, has_replaced,
-  has_reversed, has_split, must_add, must_apply, must_couple, must_reverse, must_split,
+  fault_count, has_added, has_advanced, has_applied, has_changed_part, has_coupled, has_part,
+  has_replaced, has_reversed, has_split, must_add, must_apply, must_couple, must_reverse,
+  must_split,
 }
 
 // Returns the reply.
@@ -45,6 +47,27 @@ pub fn run(edit yard: Yard, command: Command) -> Text {
       :set_condition(name, part, condition) =>
         result == "OK" and has_changed_part(yard, old yard, name, part, condition)
       :advance(minutes) => result == "OK" and has_advanced(yard, old yard, minutes)
+    }
+  }
+
+  // Only FAULT gives a vehicle a fault.
+  claim every name: Text, part: Part {
+    if fault_count(yard, name, part) > fault_count(old yard, name, part) {
+      command is :set_condition(its_name, its_part, :failed)
+        and its_name == name
+        and its_part == part
+    }
+  }
+
+  // Only REPAIR takes one away, unless the vehicle itself is removed.
+  claim every name: Text, part: Part {
+    if fault_count(yard, name, part) < fault_count(old yard, name, part) {
+      (command is :set_condition(its_name, its_part, :sound)
+          and its_name == name
+          and its_part == part)
+        or (command is :remove(id)
+          and (old yard).trains.get(id) is some(train)
+          and train.appearances(name) > 0)
     }
   }
 

@@ -5,9 +5,10 @@ import ./power { Load }
 import ./power_line
 import ./refusal { Refusal }
 import ./train_spec {
-  can_split, door_has_failed, failed_positions, has_equipment, has_set_condition, is_a_minute_later,
-  is_later, has_obeyed, has_waited, is_all_locked, is_barred, is_coupling, is_fed_by_sections,
-  is_reversal, is_split, lies_along, looks_onto, must_obey, span, stands_locked, wanted_by,
+  can_split, door_has_failed, failed_positions, has_equipment, has_obeyed, has_set_condition,
+  has_waited, is_a_minute_later, is_all_locked, is_barred, is_coupling, is_failed,
+  is_fed_by_sections, is_later, is_reversal, is_split, lies_along, looks_onto, must_obey, span,
+  stands_locked, wanted_by,
 }
 import ./vehicle { Centimeters, Coach, Destination, Kind, Name, OwnSide, Switch, Vehicle, own_side }
 
@@ -76,6 +77,15 @@ pub fn Train.apply(edit self, control: Control) -> List<Int> {
   claim succeeds == must_obey(old self, control)
   claim if succeeds { has_obeyed(self, old self, control) } else { self == old self }
   claim if succeeds { result == failed_positions(old self, control) }
+  claim never fails Refusal.stale
+  claim has_same_faults(self, old self)
+
+  // The crew is told `door_fault` exactly when failed doors are all that's in the way.
+  claim (fails Refusal.door_fault)
+    == (control is :release(_, side)
+      and (old @platform)?.side == side
+      and not must_obey(old self, control)
+      and failed_positions(old self, control).size > 0)
 
   // Whatever state a train is in, its crew can stop it and lock it.
   claim if control is :set_speed(0) { succeeds and @speed == 0 }
@@ -210,6 +220,15 @@ fn Train.lock(edit self, target: Target) {
 
 // ## Faults
 
+// How many of the train's vehicles have that name and that fault.
+pub spec fn Train.fault_count(self, name: Text, part: Part) -> Int {
+  @vehicles.count(each => each.name == name and is_failed(each, part))
+}
+
+spec fn has_same_faults(a: Train, b: Train) -> Bool {
+  every name: Text, part: Part { a.fault_count(name, part) == b.fault_count(name, part) }
+}
+
 // Fails or repairs a part of the vehicle with that name.
 pub fn Train.set_condition(edit self, name: Name, part: Part, condition: Condition) {
   proved require @appearances(name) == 1
@@ -221,6 +240,11 @@ pub fn Train.set_condition(edit self, name: Name, part: Part, condition: Conditi
   }
 
   claim every other: Text { @appearances(other) == (old self).appearances(other) }
+  claim every any_name: Text, any_part: Part {
+    gained = @fault_count(any_name, any_part) - (old self).fault_count(any_name, any_part)
+    gained == 0
+      or (any_name == name and any_part == part and (gained > 0) == (condition is :failed))
+  }
 
   index = @vehicles.find_where(each => each.name == name) else panic("it's in another train")
   if not @vehicles[index].has_part(part) { fail Refusal.no_such_part }
@@ -265,6 +289,7 @@ pub fn Train.shares(self) -> List<Load> {
 pub fn Train.advance(edit self, minutes: Int) {
   claim has_waited(self, old self)
   claim is_later(self, old self, minutes)
+  claim has_same_faults(self, old self)
   claim every name: Text { @appearances(name) == (old self).appearances(name) }
 
   for minute in 0..minutes {
@@ -290,6 +315,7 @@ fn Train.pass_a_minute(edit self) {
 pub fn Train.reversed(self) -> Train {
   claim succeeds == (@speed == 0)
   claim if succeeds { is_reversal(result, self) }
+  claim if succeeds { has_same_faults(result, self) }
   claim if succeeds {
     every name: Text { result.appearances(name) == @appearances(name) }
   }
@@ -318,6 +344,12 @@ pub fn Train.coupled(self, end: End, other: Train, other_end: End) -> Train {
     }
   }
 
+  claim if succeeds {
+    every name: Text, part: Part {
+      result.fault_count(name, part) == @fault_count(name, part) + other.fault_count(name, part)
+    }
+  }
+
   @check_standing()
   other.check_standing()
   @check_locked()
@@ -335,6 +367,12 @@ pub fn Train.coupled(self, end: End, other: Train, other_end: End) -> Train {
 pub fn Train.split(self, position: Int) -> (Train, Train) {
   claim succeeds == can_split(self, position)
   claim if succeeds { is_split(result.0, result.1, self, position) }
+  claim if succeeds {
+    every name: Text, part: Part {
+      result.0.fault_count(name, part) + result.1.fault_count(name, part)
+        == @fault_count(name, part)
+    }
+  }
 
   @check_standing()
   @check_locked()

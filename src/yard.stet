@@ -6,8 +6,9 @@ import ./train { Control, End, Train }
 import ./train_spec { failed_positions, is_same_order }
 import ./vehicle { Centimeters, Kind, Name }
 import ./yard_spec {
-  has_added, has_advanced, has_changed_part, has_part, has_applied, has_coupled, has_replaced,
-  has_reversed, has_split, must_add, must_apply, must_couple, must_reverse, must_split,
+  fault_count, has_added, has_advanced, has_applied, has_changed_part, has_coupled, has_part,
+  has_replaced, has_reversed, has_split, must_add, must_apply, must_couple, must_reverse,
+  must_split,
 }
 
 // Every change works on a copy of the yard, and this quota keeps that quick.
@@ -34,6 +35,12 @@ pub type Yard {
   }
   // A refusal changes nothing, so each method makes its checks before its first edit.
   claim every method { succeeds or identical(self, old self) }
+  // A fault stays with its vehicle, for as long as that's in the yard and isn't repaired.
+  claim every method except [set_condition, remove, register] {
+    every name: Text, part: Part {
+      fault_count(self, name, part) == fault_count(old self, name, part)
+    }
+  }
 
 spec fn appearances(trains: Map<Formation, Train>, name: Text) -> Int {
   trains.values().sum(train => train.appearances(name))
@@ -106,6 +113,12 @@ pub fn Yard.set_condition(edit self, name: Name, part: Part, condition: Conditio
     fails Refusal.no_such_vehicle
   } else {
     succeeds or fails Refusal.no_such_part
+  }
+
+  claim every any_name: Text, any_part: Part {
+    gained = fault_count(self, any_name, any_part) - fault_count(old self, any_name, any_part)
+    gained == 0
+      or (any_name == name and any_part == part and (gained > 0) == (condition is :failed))
   }
 
   id = @formation_with(name) else fail Refusal.no_such_vehicle

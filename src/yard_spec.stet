@@ -62,6 +62,11 @@ pub spec fn has_part(yard: Yard, name: Name, part: Part) -> Bool {
   any _, train in yard.trains { has_equipment(train, name, part) }
 }
 
+// This is 1 if the vehicle with that name has that fault, and otherwise 0, since names are unique.
+pub spec fn fault_count(yard: Yard, name: Text, part: Part) -> Int {
+  yard.trains.values().sum(train => train.fault_count(name, part))
+}
+
 // Every train keeps its id, and one without that vehicle is as it was.
 pub spec fn has_changed_part(
   now: Yard,
