@@ -78,6 +78,7 @@ fn run_longest_train(edit connection: listener.Connection) {
     999,
     " supply=10000000 wanted=9991998000 used=9999990",
   )
+  break_everything(edit connection)
 
   for request in [
     "LOCK t-2000 all",
@@ -91,6 +92,37 @@ fn run_longest_train(edit connection: listener.Connection) {
   skip_listing(edit connection, "TRAIN t-2000", 1000, " length=100000000 speed=0 platform=none")
   exchange(edit connection, "SPLIT t-2000 500", "OK t-2001 t-2002")
   exchange(edit connection, "REMOVE t-2002", "OK")
+}
+
+// Gives t-2000 the most sections that it can have, and then every fault.
+fn break_everything(edit connection: listener.Connection) {
+  for number in 2..=1000 by 2 {
+    exchange(edit connection, "FAULT {longest_name(number)} line", "OK")
+  }
+
+  exchange(edit connection, "ADVANCE 1440", "OK")
+  skip_listing(edit connection, "POWER t-2000", 999, " supply=10000000 wanted=9996993000 used=0")
+
+  // The train has been reversed, so coach 2 is at position 999.
+  for number in 3..=1000 { break_coach(edit connection, number) }
+  positions = List.filled_by(998, index => "{index + 1}").join(",")
+  exchange(edit connection, "RELEASE t-2000 all left", "OK failed={positions}")
+  break_coach(edit connection, 2)
+  exchange(edit connection, "RELEASE t-2000 all left", "ERR door_fault")
+
+  for part in ["supply", "line"] {
+    exchange(edit connection, "FAULT {longest_name(1)} {part}", "OK")
+  }
+
+  skip_listing(edit connection, "FAULTS t-2000", 4997)
+  exchange(edit connection, "REPAIR {longest_name(1)} line", "OK")
+  skip_listing(edit connection, "FAULTS t-2000", 4996)
+}
+
+fn break_coach(edit connection: listener.Connection, number: Int) {
+  for part in ["door-left", "door-right", "heater", "battery", "line"] {
+    exchange(edit connection, "FAULT {longest_name(number)} {part}", "OK")
+  }
 }
 
 // Checks a listing's first line, and reads past its rows.
