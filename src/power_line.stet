@@ -1,8 +1,6 @@
 // A train's power line, which breaks divide into sections that are each fed on their own.
 import ./power { Load, Watts, total_of }
-import ./train_spec {
-  is_failed, is_fed_by_sections, is_section, is_section_fed, is_shared_out, is_wanted,
-}
+import ./train_spec { is_failed, is_fed_by_sections, is_section, is_section_fed, is_shared_out }
 import ./vehicle { Vehicle }
 
 // The vehicles at the indexes `from..to`.
@@ -21,6 +19,8 @@ fn sections(vehicles: [Vehicle]) -> List<Section> {
   for index, vehicle in vehicles {
     invariant from <= index and (from == 0 or is_failed(vehicles[from - 1], :line))
     invariant every i in from..index { not is_failed(vehicles[i], :line) }
+
+    // Those found so far are just the sections that end before this vehicle.
     invariant every section in found { is_section(vehicles, section) and section.to <= index }
     invariant every section: Section {
       if is_section(vehicles, section) and section.to <= index { found.has(section) }
@@ -75,25 +75,10 @@ pub fn feed(vehicles: [Vehicle]) -> List<Load> {
   var shares = List.filled(vehicles.size, Load {})
   found = sections(vehicles)
   for at, section in found {
-    invariant shares.size == vehicles.size
-    invariant every i in 0..vehicles.size { is_wanted(shares[i], vehicles[i]) }
-    invariant every i in 0..vehicles.size {
-      if is_failed(vehicles[i], :line) { shares[i] == Load {} }
-    }
-
     invariant every done in found[..at] { is_section_fed(shares, vehicles, done) }
 
-    spec earlier = shares
     fed = feed_section(vehicles[section.from..section.to])
     shares[section.from..section.to].copy_from(fed)
-    prove shares[section.from..section.to] == fed
-    prove every done in found[..at] {
-      done == section or done.to < section.from or section.to < done.from
-    }
-
-    prove every done in found[..at] {
-      done == section or shares[done.from..done.to] == earlier[done.from..done.to]
-    }
   }
 
   shares

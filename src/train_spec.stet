@@ -217,7 +217,7 @@ pub spec fn is_section_fed(shares: [Load], vehicles: [Vehicle], section: Section
   is_shared_out(shares[section.from..section.to], members, strongest_supply(members))
 }
 
-pub spec fn is_wanted(share: Load, vehicle: Vehicle) -> Bool {
+spec fn is_wanted(share: Load, vehicle: Vehicle) -> Bool {
   wanted = wanted_by(vehicle)
   share.essentials <= wanted.essentials
     and share.heating <= wanted.heating

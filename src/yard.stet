@@ -122,14 +122,9 @@ pub fn Yard.set_condition(edit self, name: Name, part: Part, condition: Conditio
   }
 
   id = @formation_with(name) else fail Refusal.no_such_vehicle
-  prove @trains[id].appearances(name) >= 1
-  prove appearances(@trains, name) <= 1
-  prove @trains[id].appearances(name) <= appearances(@trains, name)
-  prove every other, train in @trains {
-    other == id
-      or train.appearances(name) + @trains[id].appearances(name) <= appearances(@trains, name)
-  }
 
+  // Names are unique, so no other train has the vehicle.
+  prove appearances(@trains, name) <= 1
   prove every other, train in @trains {
     other == id or every vehicle in train.vehicles { vehicle.name != name }
   }
@@ -170,6 +165,18 @@ pub fn Yard.couple(
   whole = train.coupled(end, @train(other_id), other_end)
   _ = @remove(id)
   _ = @remove(other_id)
+
+  // Each vehicle that was taken out is in the new train. Saying so shortens the prover's search.
+  prove every name: Text {
+    appearances(@trains, name) + whole.appearances(name) == appearances(old @trains, name)
+  }
+
+  // The same goes for each fault.
+  prove every name: Text, part: Part {
+    fault_count(self, name, part) + whole.fault_count(name, part)
+      == fault_count(old self, name, part)
+  }
+
   @register(whole)
 }
 
