@@ -1,4 +1,4 @@
-// A train's power line, which breaks divide into sections that are each fed on their own.
+// A train's power line. Breaks divide it into sections, and each is fed on its own.
 import ./power { Load, Watts, total_of }
 import ./train_spec { is_failed, is_fed_by_sections, is_section, is_section_fed, is_shared_out }
 import ./vehicle { Vehicle }

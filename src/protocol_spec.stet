@@ -48,13 +48,10 @@ spec fn spells_command(words: [[u8]], command: Command) -> Bool {
       has_form(words, "SPLIT", 2) and spells_id(words[1], id) and parsed_int(words[2]) == position
     :reverse(id) => has_form(words, "REVERSE", 1) and spells_id(words[1], id)
     :control(id, control) => spells_control(words, control) and spells_id(words[1], id)
-    :set_condition(name, part, condition) => has_form(
-      words,
-      if condition is :failed { "FAULT" } else { "REPAIR" },
-      2,
-    )
-      and words[1] == name
-      and spells_part(words[2], part)
+    :set_condition(name, part, condition) => {
+      verb = if condition is :failed { "FAULT" } else { "REPAIR" }
+      has_form(words, verb, 2) and words[1] == name and spells_part(words[2], part)
+    }
     :advance(minutes) => has_form(words, "ADVANCE", 1) and parsed_int(words[1]) == minutes
   }
 }

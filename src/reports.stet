@@ -11,12 +11,9 @@ pub fn run(yard: Yard, query: Query) -> Text {
   claim match query {
     :trains => succeeds
     :find(name) => succeeds == any _, train in yard.trains { train.appearances(name) > 0 }
-    :train(id) | :doors(id) | :destinations(id) | :power(id) | :faults(id) => if yard.trains.has(
-      id
-    ) {
-      succeeds
-    } else {
-      fails Refusal.stale
+    :train(id) | :doors(id) | :destinations(id) | :power(id) | :faults(id) => {
+      is_current = yard.trains.has(id)
+      if is_current { succeeds } else { fails Refusal.stale }
     }
   }
 
