@@ -8,8 +8,8 @@ import ./train_spec { failed_positions }
 import ./yard { Yard }
 import ./yard_spec {
   fault_count, has_added, has_advanced, has_applied, has_changed_part, has_coupled, has_part,
-  has_replaced, has_reversed, has_split, must_add, must_apply, must_couple, must_reverse,
-  must_split,
+  has_replaced, has_reversed, has_split, has_turned, must_add, must_apply, must_couple,
+  must_reverse, must_split, must_turn,
 }
 
 // Returns the reply.
@@ -21,6 +21,7 @@ pub fn run(edit yard: Yard, command: Command) -> Text {
     :couple(id, _, other_id, _) => must_couple(old yard, id, other_id)
     :split(id, position) => must_split(old yard, id, position)
     :reverse(id) => must_reverse(old yard, id)
+    :turn(id, position) => must_turn(old yard, id, position)
     :control(id, control) => must_apply(old yard, id, control)
     :set_condition(name, part, _) => has_part(old yard, name, part)
     :advance(_) => true
@@ -41,6 +42,9 @@ pub fn run(edit yard: Yard, command: Command) -> Text {
       }
       :reverse(id) => any made: Formation {
         result == "OK {made}" and has_reversed(yard, old yard, id, made)
+      }
+      :turn(id, position) => any made: Formation {
+        result == "OK {made}" and has_turned(yard, old yard, id, position, made)
       }
       :control(id, control) => has_applied(yard, old yard, id, control)
         and spells_control_reply(result, failed_positions((old yard).trains[id], control))
@@ -86,6 +90,7 @@ pub fn run(edit yard: Yard, command: Command) -> Text {
       "OK {front} {rear}"
     }
     :reverse(id) => "OK {yard.reverse(id)}"
+    :turn(id, position) => "OK {yard.turn(id, position)}"
     :control(id, control) => control_reply(yard.apply(id, control))
     :set_condition(name, part, condition) => {
       yard.set_condition(name, part, condition)
@@ -107,7 +112,8 @@ fn control_reply(failed: [Int]) -> Text {
 
 spec fn is_stale(yard: Yard, command: Command) -> Bool {
   match command {
-    :remove(id) | :split(id, _) | :reverse(id) | :control(id, _) => not yard.trains.has(id)
+    :remove(id) | :split(id, _) | :reverse(id) | :turn(id, _) | :control(id, _) =>
+      not yard.trains.has(id)
     :couple(id, _, other_id, _) => not yard.trains.has(id) or not yard.trains.has(other_id)
     :add(_, _, _) | :set_condition(_, _, _) | :advance(_) => false
   }

@@ -30,6 +30,7 @@ pub type Command =
   | couple(id: Formation, end: End, other_id: Formation, other_end: End)
   | split(id: Formation, position: Int)
   | reverse(Formation)
+  | turn(id: Formation, position: Int)
   | control(id: Formation, control: Control)
   | set_condition(name: Name, part: Part, condition: Condition)
   | advance(Minutes)
@@ -59,6 +60,7 @@ pub fn parse(line: [u8]) -> Request {
       :command(:couple(parse_id(id), parse_end(end), parse_id(other_id), parse_end(other_end)))
     ["SPLIT", id, position] => :command(:split(parse_id(id), parse_number(position)))
     ["REVERSE", id] => :command(:reverse(parse_id(id)))
+    ["TURN", id, position] => :command(:turn(parse_id(id), parse_number(position)))
     ["SPEED", id, speed] => to_train(id, :set_speed(valid(Speed.of(parse_number(speed)))))
     ["PLATFORM", id, side, from, to] => to_train(id, :set_platform(parse_platform(side, from, to)))
     ["RELEASE", id, target, side] => to_train(id, :release(parse_target(target), parse_side(side)))
@@ -84,7 +86,7 @@ pub fn parse(line: [u8]) -> Request {
 fn is_verb(word: Str) -> Bool {
   word is "LOCO" | "COACH" | "REMOVE" | "TRAINS" | "FIND" | "TRAIN" | "COUPLE" | "SPLIT" | "REVERSE"
     | "SPEED" | "PLATFORM" | "RELEASE" | "LOCK" | "DOORS" | "ROUTE" | "DESTINATIONS" | "HEAT"
-    | "POWER" | "ADVANCE" | "FAULT" | "REPAIR" | "FAULTS"
+    | "POWER" | "ADVANCE" | "FAULT" | "REPAIR" | "FAULTS" | "TURN"
 }
 
 fn to_train(id: Str, control: Control) -> Request { :command(:control(parse_id(id), control)) }

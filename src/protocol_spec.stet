@@ -47,6 +47,8 @@ spec fn spells_command(words: [[u8]], command: Command) -> Bool {
     :split(id, position) =>
       has_form(words, "SPLIT", 2) and spells_id(words[1], id) and parsed_int(words[2]) == position
     :reverse(id) => has_form(words, "REVERSE", 1) and spells_id(words[1], id)
+    :turn(id, position) =>
+      has_form(words, "TURN", 2) and spells_id(words[1], id) and parsed_int(words[2]) == position
     :control(id, control) => spells_control(words, control) and spells_id(words[1], id)
     :set_condition(name, part, condition) => {
       verb = if condition is :failed { "FAULT" } else { "REPAIR" }

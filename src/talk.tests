@@ -81,7 +81,7 @@ test "a line that isn't UTF-8 isn't a request" {
 
 test "every verb is still known when it has too many words" {
   verbs = "LOCO COACH REMOVE COUPLE SPLIT REVERSE SPEED PLATFORM RELEASE LOCK HEAT ROUTE ADVANCE"
-    + " FAULT REPAIR FIND TRAINS TRAIN DOORS POWER DESTINATIONS FAULTS"
+    + " FAULT REPAIR FIND TRAINS TRAIN DOORS POWER DESTINATIONS FAULTS TURN"
   for verb in verbs.words() {
     expect (verb, ask("{verb} 1 2 3 4 5 6")) == (verb, "ERR arguments")
   }
@@ -168,12 +168,19 @@ test "a refused coupling or split changes nothing" {
 
 test "an earlier formation stays stale, even when the train is put back as it was" {
   set_up_night_train()
-  set_up(each(["REVERSE t-7", "REVERSE t-8"], ["SPLIT t-7 2", "COUPLE t-8 rear t-9 front"]))
+  set_up(
+    each(
+      ["REVERSE t-7", "REVERSE t-8"],
+      ["SPLIT t-7 2", "COUPLE t-8 rear t-9 front"],
+      ["TURN t-7 2", "TURN t-8 2"],
+    )
+  )
   for line in [
     "TRAIN t-7",
     "REMOVE t-7",
     "SPLIT t-7 1",
     "REVERSE t-7",
+    "TURN t-7 1",
     "SPEED t-7 0",
     "PLATFORM t-7 left 0 9800",
     "RELEASE t-7 all left",
@@ -605,6 +612,159 @@ test "a coach behind a broken line goes cold, while one ahead of it charges" {
   expect readings("t-7", "charging") == [5000, 0, 0]
   set_up(["HEAT t-7 3 off", "ADVANCE 12"])
   expect readings("t-7", "battery") == [9000, 7600, 7600]
+}
+
+// ## Turning a vehicle
+
+test "a coach is turned and turned back, and each turn gives a new id" {
+  play("""
+    > TURN demo-5 2
+    OK demo-6
+    > TRAIN demo-6
+    OK 3 length=7208 speed=0 platform=none
+    1 taurus kind=loco facing=forward length=1928
+    2 sleeper kind=coach facing=backward length=2640
+    3 couchette kind=coach facing=backward length=2640
+    > TURN demo-6 2
+    OK demo-7
+    > TRAIN demo-7
+    OK 3 length=7208 speed=0 platform=none
+    1 taurus kind=loco facing=forward length=1928
+    2 sleeper kind=coach facing=forward length=2640
+    3 couchette kind=coach facing=backward length=2640
+    > TRAIN demo-5
+    ERR stale
+    > FIND sleeper
+    OK demo-7
+    """)
+}
+
+test "a turned coach's failed door is on the train's other side" {
+  play("""
+    > PLATFORM demo-5 left -1000 8000
+    > FAULT couchette door-right
+    > RELEASE demo-5 3 left
+    ERR door_fault
+    > TURN demo-5 3
+    OK demo-6
+    > FAULTS demo-6
+    OK 1
+    3 couchette door-right side=right
+    > RELEASE demo-6 all left
+    > DOORS demo-6
+    OK 2
+    2 sleeper alongside=yes released=left own_side=left
+    3 couchette alongside=yes released=left own_side=left
+    """)
+}
+
+test "the locomotive is turned during a stop, and the coaches are as they were" {
+  play("""
+    > PLATFORM demo-5 left 0 5000
+    > RELEASE demo-5 all left
+    > TURN demo-5 1
+    OK demo-6
+    > TRAIN demo-6
+    OK 3 length=7208 speed=0 platform=left,0,5000
+    1 taurus kind=loco facing=backward length=1928
+    2 sleeper kind=coach facing=forward length=2640
+    3 couchette kind=coach facing=backward length=2640
+    > DOORS demo-6
+    OK 2
+    2 sleeper alongside=yes released=left own_side=left
+    3 couchette alongside=no released=none own_side=none
+    """)
+}
+
+test "a turned coach keeps its destination, heating, battery and broken line" {
+  play("""
+    > ROUTE demo-5 3 Milano
+    > HEAT demo-5 3 off
+    > FAULT couchette line
+    > ADVANCE 90
+    > TURN demo-5 3
+    OK demo-6
+    > DESTINATIONS demo-6
+    OK 2
+    Zürich 2:sleeper
+    Milano 3:couchette
+    > POWER demo-6
+    OK 2 supply=44000 wanted=39000 used=32000
+    2 sleeper heater=on essentials=2000 heating=30000 charging=0 battery=10000 capacity=10000
+    3 couchette heater=off essentials=0 heating=0 charging=0 battery=7000 capacity=10000
+    """)
+}
+
+test "turning a coach on its own leaves the platform's side and distances alone" {
+  play("""
+    > COACH diner 2640 Wien 10000 10000
+    OK demo-6
+    > PLATFORM demo-6 right -500 9000
+    > TURN demo-6 1
+    OK demo-7
+    > TRAIN demo-7
+    OK 1 length=2640 speed=0 platform=right,-500,9000
+    1 diner kind=coach facing=backward length=2640
+    """)
+}
+
+test "a turn's refusals come in order, and use up no id" {
+  play("""
+    > TURN demo-5
+    ERR arguments
+    > TURN demo-4 all
+    ERR bad_value
+    > TURN demo-4 9
+    ERR stale
+    > SPEED demo-5 80
+    > TURN demo-5 9
+    ERR moving
+    > SPEED demo-5 0
+    > TURN demo-5 0
+    ERR no_such_position
+    > TURN demo-5 4
+    ERR no_such_position
+    > TURN demo-5 3
+    OK demo-6
+    """)
+}
+
+test "a coach isn't turned until its own door is locked, though others may stay released" {
+  play("""
+    > PLATFORM demo-5 left -1000 8000
+    > RELEASE demo-5 all left
+    > TURN demo-5 4
+    ERR no_such_position
+    > TURN demo-5 3
+    ERR doors_released
+    > DOORS demo-5
+    OK 2
+    2 sleeper alongside=yes released=left own_side=left
+    3 couchette alongside=yes released=left own_side=right
+    > LOCK demo-5 3
+    > TURN demo-5 3
+    OK demo-6
+    > DOORS demo-6
+    OK 2
+    2 sleeper alongside=yes released=left own_side=left
+    3 couchette alongside=yes released=none own_side=none
+    """)
+}
+
+test "a failed door that's turned to the platform stays locked" {
+  play("""
+    > PLATFORM demo-5 left -1000 8000
+    > FAULT sleeper door-right
+    > TURN demo-5 2
+    OK demo-6
+    > RELEASE demo-6 all left
+    OK failed=2
+    """)
+}
+
+test "no vehicle is turned at a position that's far out of range" {
+  set_up_night_train()
+  expect ask("TURN t-7 {each(Int.min_value(), -1, Int.max_value())}") == "ERR no_such_position"
 }
 
 // ## Everything together

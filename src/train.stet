@@ -5,10 +5,10 @@ import ./power { Load }
 import ./power_line
 import ./refusal { Refusal }
 import ./train_spec {
-  can_split, door_has_failed, failed_positions, has_equipment, has_obeyed, has_set_condition,
-  has_waited, is_a_minute_later, is_all_locked, is_barred, is_coupling, is_failed,
-  is_fed_by_sections, is_later, is_reversal, is_split, lies_along, looks_onto, must_obey, span,
-  stands_locked, wanted_by,
+  can_split, can_turn, door_has_failed, failed_positions, has_equipment, has_obeyed,
+  has_set_condition, has_waited, is_a_minute_later, is_all_locked, is_barred, is_coupling,
+  is_failed, is_fed_by_sections, is_later, is_reversal, is_split, is_turn, lies_along, looks_onto,
+  must_obey, span, stands_locked, wanted_by,
 }
 import ./vehicle { Centimeters, Coach, Destination, Kind, Name, OwnSide, Switch, Vehicle, own_side }
 
@@ -330,6 +330,27 @@ pub fn Train.reversed(self) -> Train {
   }
 
   Train { vehicles, platform: @platform?.seen_from_rear(@length()) }
+}
+
+// Returns the same train with the vehicle at a position facing the other way.
+pub fn Train.with_turned(self, position: Int) -> Train {
+  claim succeeds == can_turn(self, position)
+  claim if succeeds { is_turn(result, self, position) }
+  claim if succeeds { has_same_faults(result, self) }
+  claim if succeeds {
+    every name: Text { result.appearances(name) == @appearances(name) }
+  }
+
+  @check_standing()
+  if not (1 <= position <= @vehicles.size) { fail Refusal.no_such_position }
+  vehicle = @vehicles[position - 1]
+
+  // Its unlocked door would end up facing away from the platform.
+  if vehicle.released is not none { fail Refusal.doors_released }
+
+  var vehicles = @vehicles
+  vehicles[position - 1] = vehicle.turned()
+  Train { vehicles, platform: @platform }
 }
 
 // Returns the train that's made by coupling one of this train's ends to one of another's. This

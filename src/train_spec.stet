@@ -375,6 +375,22 @@ pub spec fn is_reversal(now: Train, was: Train) -> Bool {
     and every i in 0..was.vehicles.size { stands_as_before(now, i, was, was.vehicles.size - 1 - i) }
 }
 
+// Whether `now` is `was` with the vehicle at a position facing the other way, and nothing else has
+// changed.
+pub spec fn is_turn(now: Train, was: Train, position: Int) -> Bool {
+  now.speed == was.speed
+    and now.platform == was.platform
+    and now.vehicles.size == was.vehicles.size
+    and every i in 0..now.vehicles.size {
+      if i == position - 1 {
+        now.vehicles[i].facing != was.vehicles[i].facing
+          and now.vehicles[i] == Vehicle { ..was.vehicles[i], facing: now.vehicles[i].facing }
+      } else {
+        now.vehicles[i] == was.vehicles[i]
+      }
+    }
+}
+
 // Whether `front` and `rear` are `was`, uncoupled behind a position, and nothing else has changed.
 pub spec fn is_split(front: Train, rear: Train, was: Train, position: Int) -> Bool {
   front.speed == 0
@@ -396,4 +412,10 @@ pub spec fn is_coupling(now: Train, own: Train, end: End, other: Train, other_en
 
 pub spec fn can_split(train: Train, position: Int) -> Bool {
   stands_locked(train) and 1 <= position < train.vehicles.size
+}
+
+pub spec fn can_turn(train: Train, position: Int) -> Bool {
+  train.speed == 0
+    and 1 <= position <= train.vehicles.size
+    and train.vehicles[position - 1].released is none
 }

@@ -66,7 +66,7 @@ pub data Vehicle {
   conditions: Conditions = Conditions {},
 }
 
-// Returns the same vehicle, as it's seen from its train's other end.
+// Returns the same vehicle facing the other way, which is also how its train's other end sees it.
 pub fn Vehicle.turned(self) -> Vehicle {
   Vehicle { ..self, facing: if @facing is :forward { :backward } else { :forward } }
 }

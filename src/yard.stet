@@ -7,8 +7,8 @@ import ./train_spec { failed_positions, is_same_order }
 import ./vehicle { Centimeters, Kind, Name }
 import ./yard_spec {
   fault_count, has_added, has_advanced, has_applied, has_changed_part, has_coupled, has_part,
-  has_replaced, has_reversed, has_split, must_add, must_apply, must_couple, must_reverse,
-  must_split,
+  has_replaced, has_reversed, has_split, has_turned, must_add, must_apply, must_couple,
+  must_reverse, must_split, must_turn,
 }
 
 // Every change works on a copy of the yard, and this quota keeps that quick.
@@ -199,6 +199,16 @@ pub fn Yard.reverse(edit self, id: Formation) -> Formation {
   reversed = @train(id).reversed()
   _ = @remove(id)
   @register(reversed)
+}
+
+pub fn Yard.turn(edit self, id: Formation, position: Int) -> Formation {
+  claim succeeds == must_turn(old self, id, position)
+  claim if succeeds { has_turned(self, old self, id, position, result) }
+  claim if succeeds { has_same_vehicles(self, old self) }
+
+  turned = @train(id).with_turned(position)
+  _ = @remove(id)
+  @register(turned)
 }
 
 // Puts a train in the yard, under an id that has never been used.

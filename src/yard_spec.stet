@@ -4,8 +4,8 @@ import ./fault { Condition, Part }
 import ./formation { Formation }
 import ./train { Control, End }
 import ./train_spec {
-  can_split, has_equipment, has_obeyed, has_set_condition, has_waited, is_coupling, is_later,
-  is_reversal, is_split, must_obey, stands_locked,
+  can_split, can_turn, has_equipment, has_obeyed, has_set_condition, has_waited, is_coupling,
+  is_later, is_reversal, is_split, is_turn, must_obey, stands_locked,
 }
 import ./vehicle { Centimeters, Kind, Name, Vehicle }
 import ./yard { Yard }
@@ -151,4 +151,22 @@ pub spec fn has_reversed(now: Yard, was: Yard, id: Formation, made: Formation) -
   old_train = was.trains.get(id) else return false
   train = now.trains.get(made) else return false
   has_replaced(now, was, [id], [made]) and is_reversal(train, old_train)
+}
+
+// ## TURN
+
+pub spec fn must_turn(yard: Yard, id: Formation, position: Int) -> Bool {
+  yard.trains.get(id) is some(train) and can_turn(train, position)
+}
+
+pub spec fn has_turned(
+  now: Yard,
+  was: Yard,
+  id: Formation,
+  position: Int,
+  made: Formation,
+) -> Bool {
+  old_train = was.trains.get(id) else return false
+  train = now.trains.get(made) else return false
+  has_replaced(now, was, [id], [made]) and is_turn(train, old_train, position)
 }
