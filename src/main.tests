@@ -148,3 +148,16 @@ test "a door that fails as the crew releases it ends up locked, even if the trai
     expect send("crew", "RELEASE t-4 all right") == "ERR door_fault"
   })
 }
+
+test "when a coach is turned as the crew releases its doors, only one of them succeeds" {
+  with_server(() => {
+    set_up_train()
+    expect send("crew", "PLATFORM t-3 left 0 4600") == "OK"
+    replies = race(["TURN t-3 2", "RELEASE t-3 all left"])
+    id = send("crew", "FIND sleeper").trim_prefix("OK ")
+    expect (replies.join(", "), send("crew", "DOORS {id}")) is (
+      "OK t-4, ERR stale",
+      "OK 1\n2 sleeper alongside=yes released=none own_side=none",
+    ) | ("ERR doors_released, OK", "OK 1\n2 sleeper alongside=yes released=left own_side=left")
+  })
+}

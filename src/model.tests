@@ -202,7 +202,7 @@ pub fn Model.reports(self) -> List<Exchange> {
 pub fn Model.step(edit self) -> Exchange {
   if @rakes.sum(rake => rake.cars.size) < 7 { return @add() }
   at = @rng.below(@rakes.size)
-  match @rng.below(30) {
+  match @rng.below(33) {
     0..=4 => @couple(at, @rng.below(@rakes.size))
     5..=6 => @split(at)
     7..=8 => @reverse(at)
@@ -222,6 +222,7 @@ pub fn Model.step(edit self) -> Exchange {
     20 => @reuse_name(at)
     21 => @use_stale_id(at)
     22..=27 => @fail_or_repair(at)
+    28..=30 => @turn(at)
     else => @edit_coaches(at, "LOCK", "", car => { car.open = none })
   }
 }
@@ -282,6 +283,7 @@ fn Model.use_stale_id(edit self, at: Int) -> Exchange {
     "COUPLE ? rear ? front",
     "SPLIT ? 1",
     "REVERSE ?",
+    "TURN ? 1",
     "SPEED ? 1",
     "PLATFORM ? left 0 9",
     "RELEASE ? all left",
@@ -346,6 +348,20 @@ fn Model.reverse(edit self, at: Int) -> Exchange {
   if @rakes[at].speed > 0 { return Exchange { request, reply: "ERR moving" } }
   rake = @rakes.remove(at)
   Exchange { request, reply: "OK {@register(Rake { ..rake, heads_east: not rake.heads_east })}" }
+}
+
+fn Model.turn(edit self, at: Int) -> Exchange {
+  rake = @rakes[at]
+  position = @rng.below(rake.cars.size + 2)
+  request = "TURN t-{rake.id} {position}"
+  if rake.speed > 0 { return Exchange { request, reply: "ERR moving" } }
+  index = rake.cars.find_where(car => rake.position(car) == position)
+    else return Exchange { request, reply: "ERR no_such_position" }
+  if rake.cars[index].open is not none { return Exchange { request, reply: "ERR doors_released" } }
+
+  var turned = @rakes.remove(at)
+  turned.cars[index].faces_east = not turned.cars[index].faces_east
+  Exchange { request, reply: "OK {@register(turned)}" }
 }
 
 fn Model.set_speed(edit self, at: Int) -> Exchange {

@@ -17,7 +17,7 @@ fn main() {
   var connection = listener.wrap_outgoing(socket.id(), 30s)
   fill_yard(edit connection)
   run_longest_train(edit connection)
-  race_to_reverse(port, "t-2001", "OK t-2003")
+  race_to_reverse(port, "t-3001", "OK t-3003")
 
   if exec.stop(server, :term, 10s) is not :exited(0) { panic("the server didn't stop cleanly") }
 }
@@ -90,8 +90,13 @@ fn run_longest_train(edit connection: listener.Connection) {
   }
 
   skip_listing(edit connection, "TRAIN t-2000", 1000, " length=100000000 speed=0 platform=none")
-  exchange(edit connection, "SPLIT t-2000 500", "OK t-2001 t-2002")
-  exchange(edit connection, "REMOVE t-2002", "OK")
+  for position in 1..=1000 {
+    exchange(edit connection, "TURN t-{1999 + position} {position}", "OK t-{2000 + position}")
+  }
+
+  skip_listing(edit connection, "FAULTS t-3000", 4996)
+  exchange(edit connection, "SPLIT t-3000 500", "OK t-3001 t-3002")
+  exchange(edit connection, "REMOVE t-3002", "OK")
 }
 
 // Gives t-2000 the most sections that it can have, and then every fault.
