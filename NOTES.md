@@ -1,9 +1,7 @@
 # Notes
 
 ## Open questions
-- **What should `TURN` do to a coach whose door is released?** Its ticket has the coach keep all of its state, and lists no refusal for this. But the unlocked door would then face away from the platform, which breaks rule 1. So that one turn is refused as `doors_released`, and `LOCK id position` clears the way. The turn could instead be accepted and lock the door.
-
-Those that the owner has settled are at the end.
+None. Those that the owner has settled are at the end.
 
 ## Rules that must always hold
 1. A door is never unlocked unless the train is standing, the door is on the platform's side, and its coach is within the platform's length, whichever way the coach faces.
@@ -17,12 +15,16 @@ Those that the owner has settled are at the end.
 9. Only `FAULT` gives a vehicle a fault, and only `REPAIR` takes one away.
 10. Turning a vehicle moves none, and leaves every other vehicle exactly as it was.
 11. A turned vehicle neither gains nor loses a fault.
+12. Blank lines, and a byte order mark at the start of a line, make no difference to a script's replies or to the trains that it leaves.
+13. A caller's requests run in the order sent, and none runs if an earlier one was lost.
+14. While the server runs, a retired id never comes back.
 
 ## Other rules that a user would notice
 - Verbs, names and destinations are compared byte for byte, so `Wien` and `wien` are different places.
 - A number may have a sign or leading zeros.
-- A blank line isn't a request, so it closes the connection. A connection that begins as HTTP or TLS is closed with no reply, since a web page could have opened it.
-- Replies to requests that were sent together may be held back until the last of them has run. A caller that leaves the server waiting to write for a minute is disconnected.
+- A blank line has only spaces and tabs, so one with a form feed or a no-break space closes the connection.
+- A connection that begins as HTTP or TLS is closed with no reply, since a web page could have opened it.
+- A caller that leaves the server waiting to write for a minute is disconnected.
 - A request is only run once its newline arrives, so one that's cut off by a disconnection is dropped.
 - Queries under an earlier formation are refused just as commands are, and an id that was never given out is `stale` too. One with a padded number, such as `demo-07`, is malformed.
 - If a request has several mistakes, a malformed word is reported first, and then a stale id. `RELEASE` then checks the target, the standstill, the platform and failed doors, in that order. `SPLIT` checks the standstill, the doors and then the position. `TURN` checks the standstill, the position and then that vehicle's doors. `FAULT` and `REPAIR` check that the vehicle exists, and then that it has the part.
@@ -33,7 +35,6 @@ Those that the owner has settled are at the end.
 - A vehicle may be turned while other coaches have released doors, and those stay released.
 - A train has one platform at most, and `PLATFORM` replaces it.
 - A train needs no locomotive to move, since it may be shunted, and traction takes none of the coaches' power.
-- `REMOVE` is for tidying up, so it works even on a train that's moving or has released doors.
 - A coach answers and obeys even with a flat or isolated battery and a broken line.
 - `TRAINS` lists the oldest formation first, and `DESTINATIONS` goes by each destination's first coach.
 - `POWER` rounds a battery's charge down to whole watt-hours.
@@ -50,3 +51,7 @@ Those that the owner has settled are at the end.
 - Destinations that only look the same are different places. `Zürich` with a separate accent, or with a zero-width space, is listed apart from `Zürich`.
 - `REMOVE` takes a vehicle's faults with it, so a new vehicle that takes its name is sound.
 - No fault keeps a train from moving.
+- `TURN` refuses a coach whose own door is released, after its other refusals, since that door would then face away from the platform.
+- `REMOVE` is for tidying up, so it works even on a train that's moving or has released doors.
+- Replies to requests that were sent together may be held back until the last of them has run.
+- A caller that hangs up before it has read its replies may lose its last requests, since a server can't be sure of getting all that it sent.
