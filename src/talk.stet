@@ -25,6 +25,24 @@ pub fn handle_connection(edit connection: listener.Connection) {
     last listener.Connection.read_line returned read and read == line
   }
 
+  // No request is skipped. Each is run before the next is read, and nothing else takes any input.
+  claim before listener.Connection.read_line(_, _) {
+    after listener.Connection.read_line returned _ { respond called }
+  }
+
+  claim before listener.Connection.read_line(now, _) {
+    if listener.Connection.read_line never called {
+      now.consumed == (old connection).consumed
+    } else {
+      last listener.Connection.read_line(left, _) returned _ and now.consumed == left.consumed
+    }
+  }
+
+  // None is run after a line that was lost, or that wasn't a request.
+  claim before respond(_) {
+    listener.Connection.read_line never failed and respond never failed Refusal.unknown
+  }
+
   loop {
     connection.mark_idle()  // A shutdown doesn't wait for a connection that is between requests.
     line = connection.read_line(max_line_size)
