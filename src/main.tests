@@ -79,6 +79,17 @@ test "a shutdown doesn't wait for an idle caller" {
   })
 }
 
+// ## Scripts from files
+
+test "a blank line gets no reply, and leaves the connection open" {
+  with_server(() => {
+    reply = write_bytes("crew", "\nLOCO taurus 1928 44000\n\n \t\n\r\nFIND taurus\r\n\n", 1s)
+    expect reply.bytes().utf8_lossy() == "OK t-1\nOK t-1\n"
+    expect not reply.is_closed()
+    expect send("crew", "FIND vectron") == "ERR no_such_vehicle"
+  })
+}
+
 // ## Callers that act at the same time
 
 // Sends each request on a connection of its own, all at once, and returns the replies in order.
