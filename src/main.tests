@@ -90,6 +90,52 @@ test "a blank line gets no reply, and leaves the connection open" {
   })
 }
 
+// These are accepted, refused or end the script, and most depend on those before them.
+const script_lines: List<Text> = [
+  "LOCO taurus 1928 44000",
+  " COACH sleeper 2640 Zürich 30000 10000\t",
+  "COUPLE t-1 rear t-2 front",
+  "REVERSE t-1",
+  "REMOVE t-2",
+  "TRAINS",
+  "FIND",
+  "# tidy up",
+]
+
+type Spaces = List<Bool> where it.size <= 4  // Each is a tab if it's true.
+
+data Blank { spaces: Spaces, is_crlf: Bool }
+
+// A line of a script, and what an editor wouldn't show around it.
+data Padded { line: u8, before: Blank?, after: Blank? }
+
+fn Blank.text(self) -> Text {
+  spaces = @spaces.map(is_tab => if is_tab { "\t" } else { " " }).join("")
+  "{spaces}{if @is_crlf { "\r\n" } else { "\n" }}"
+}
+
+fn Padded.plain(self) -> Text { "{script_lines[@line % script_lines.size]}\n" }
+
+fn Padded.text(self) -> Text {
+  "{@before?.text() else ""}{@plain()}{@after?.text() else ""}"
+}
+
+// Returns a script's replies, whether the server closed its connection, and the trains it left.
+fn outcome(script: Str) -> (Text, Bool, Text) {
+  var seen: (Text, Bool, Text) = ("", false, "")
+  with_server(() => {
+    reply = write_bytes("script", script, 1s)
+    seen = (reply.bytes().utf8_lossy(), reply.is_closed(), send("crew", "TRAINS"))
+  })
+
+  seen
+}
+
+test "what an editor doesn't show makes no difference to a script" (lines: List<Padded>) {
+  expect outcome(lines.map(line => line.text()).join(""))
+    == outcome(lines.map(line => line.plain()).join(""))
+}
+
 // ## Callers that act at the same time
 
 // Sends each request on a connection of its own, all at once, and returns the replies in order.

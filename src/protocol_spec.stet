@@ -5,6 +5,10 @@ import ./platform { Side }
 import ./protocol { Command, Query, Request }
 import ./train { Control, End, Target }
 
+pub spec fn is_blank(line: [u8]) -> Bool {
+  every byte in line { byte == ' ' or byte == '\t' }
+}
+
 pub spec fn spells(line: [u8], request: Request) -> Bool {
   match request {
     :query(query) => spells_query(line.word_list(), query)

@@ -4,7 +4,7 @@ import shared_state { SharedState }
 import server/listener
 import ./commands
 import ./protocol
-import ./protocol_spec { spells }
+import ./protocol_spec { is_blank, spells }
 import ./refusal { Refusal }
 import ./reports
 import ./yard { Yard }
@@ -22,12 +22,12 @@ pub const options: listener.Options = listener.Options {
 
 pub fn handle_connection(edit connection: listener.Connection) {
   claim before respond(line) {
-    last listener.Connection.read_line returned read and read == line
+    last listener.Connection.read_line returned read and read == line and not is_blank(line)
   }
 
   // No request is skipped. Each is run before the next is read, and nothing else takes any input.
   claim before listener.Connection.read_line(_, _) {
-    after listener.Connection.read_line returned _ { respond called }
+    after listener.Connection.read_line returned line { is_blank(line) or respond called }
   }
 
   claim before listener.Connection.read_line(now, _) {
@@ -38,7 +38,12 @@ pub fn handle_connection(edit connection: listener.Connection) {
     }
   }
 
-  // None is run after a line that was lost, or that wasn't a request.
+  // A blank line gets no reply.
+  claim before listener.Connection.send(_, _) {
+    last listener.Connection.read_line returned line and not is_blank(line)
+  }
+
+  // No request is run after a line that was lost, or that wasn't a request.
   claim before respond(_) {
     listener.Connection.read_line never failed and respond never failed Refusal.unknown
   }
