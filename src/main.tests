@@ -90,6 +90,23 @@ test "a blank line gets no reply, and leaves the connection open" {
   })
 }
 
+test "a line that isn't a request still ends the script, however blank it looks" {
+  (lines, refusal) = each(
+    ("\n# tidy up", "unknown"),
+    ("\u{c}", "unknown"),
+    ("\u{a0}", "unknown"),
+    ("\r ", "unknown"),
+    (" ".repeat(1_025), "too_long"),
+  )
+  with_server(() => {
+    expect send("crew", "LOCO taurus 1928 44000") == "OK t-1"
+    reply = write_bytes("script", "{lines}\nREMOVE t-1\n", 1s)
+    expect reply.bytes().utf8_lossy() == "ERR {refusal}\n"
+    expect reply.is_closed()
+    expect send("crew", "FIND taurus") == "OK t-1"
+  })
+}
+
 // These are accepted, refused or end the script, and most depend on those before them.
 const script_lines: List<Text> = [
   "LOCO taurus 1928 44000",

@@ -51,6 +51,8 @@ pub fn handle_connection(edit connection: listener.Connection) {
   loop {
     connection.mark_idle()  // A shutdown doesn't wait for a connection that is between requests.
     line = connection.read_line(max_line_size)
+    if line.all(byte => byte is ' ' | '\t') { continue }
+
     reply = respond(line) catch refusal {
       // The caller may be speaking another protocol, so its later lines mustn't run as commands.
       if refusal is :unknown { return connection.send("ERR unknown\n") }

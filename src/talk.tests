@@ -42,7 +42,7 @@ test "an id with a padded number doesn't reach the train" {
 
 test "a malformed request is told what's wrong" {
   for (line, refusal) in [
-    ("", "unknown"),
+    ("# tidy up", "unknown"),
     ("trains", "unknown"),
     ("TRAINS t-1", "arguments"),
     ("LOCO taurus 2000", "arguments"),

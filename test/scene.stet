@@ -7,7 +7,8 @@ import settings
 import tasks
 
 fn main() {
-  with_server(read_to_the_end)
+  with_server(port => read_to_the_end(port, ""))
+  with_server(port => read_to_the_end(port, "{" \t".repeat(512)}\r\n{"\n".repeat(1000)}"))
   with_server(port => hang_up(port, [coaches(300).join("")]))
   with_server(port => hang_up(port, coaches(30)))
 }
@@ -45,9 +46,9 @@ fn play(port: net.Port, script: Str) -> Text {
   replies.utf8_lossy()
 }
 
-// A caller that reads to the end has all of its requests run.
-fn read_to_the_end(port: net.Port) {
-  replies = play(port, coaches(1000).join(""))
+// A caller that reads to the end has all of its requests run. Each is followed by `padding`.
+fn read_to_the_end(port: net.Port, padding: Str) {
+  replies = play(port, coaches(1000).map(line => line + padding).join(""))
   if replies != numbered(1000, number => "OK demo-{number}").join("") {
     panic("a full yard's scene got {replies}")
   }
