@@ -81,12 +81,25 @@ test "a shutdown doesn't wait for an idle caller" {
 
 // ## Scripts from files
 
+const mark = "\u{feff}"  // A byte order mark.
+
 test "a blank line gets no reply, and leaves the connection open" {
   with_server(() => {
     reply = write_bytes("crew", "\nLOCO taurus 1928 44000\n\n \t\n\r\nFIND taurus\r\n\n", 1s)
     expect reply.bytes().utf8_lossy() == "OK t-1\nOK t-1\n"
     expect not reply.is_closed()
     expect send("crew", "FIND vectron") == "ERR no_such_vehicle"
+  })
+}
+
+test "a byte order mark is ignored at the start of any line, and nowhere else" {
+  with_server(() => {
+    script = "{mark}LOCO taurus 1928 44000\r\n{mark}\r\n{mark}FIND taurus\nFIND {mark}taurus\n"
+      + "{mark}{mark}FIND taurus\nREMOVE t-1\n"
+    reply = write_bytes("script", script, 1s)
+    expect reply.bytes().utf8_lossy() == "OK t-1\nOK t-1\nERR bad_value\nERR unknown\n"
+    expect reply.is_closed()
+    expect send("crew", "FIND taurus") == "OK t-1"
   })
 }
 
