@@ -134,20 +134,24 @@ const script_lines: List<Text> = [
 
 type Spaces = List<Bool> where it.size <= 4  // Each is a tab if it's true.
 
-data Blank { spaces: Spaces, is_crlf: Bool }
+data Blank { has_mark: Bool, spaces: Spaces, is_crlf: Bool }
 
 // A line of a script, and what an editor wouldn't show around it.
-data Padded { line: u8, before: Blank?, after: Blank? }
+data Padded { line: u8, has_mark: Bool, before: Blank?, after: Blank? }
+
+fn mark_if(has_mark: Bool) -> Text {
+  if has_mark { mark } else { "" }
+}
 
 fn Blank.text(self) -> Text {
   spaces = @spaces.map(is_tab => if is_tab { "\t" } else { " " }).join("")
-  "{spaces}{if @is_crlf { "\r\n" } else { "\n" }}"
+  "{mark_if(@has_mark)}{spaces}{if @is_crlf { "\r\n" } else { "\n" }}"
 }
 
 fn Padded.plain(self) -> Text { "{script_lines[@line % script_lines.size]}\n" }
 
 fn Padded.text(self) -> Text {
-  "{@before?.text() else ""}{@plain()}{@after?.text() else ""}"
+  "{@before?.text() else ""}{mark_if(@has_mark)}{@plain()}{@after?.text() else ""}"
 }
 
 // Returns a script's replies, whether the server closed its connection, and the trains it left.

@@ -5,8 +5,13 @@ import ./platform { Side }
 import ./protocol { Command, Query, Request }
 import ./train { Control, End, Target }
 
+// What a line says, which is all of it but one byte order mark at its very start.
+pub spec fn content(line: [u8]) -> [u8] {
+  if line.size >= 3 and line[..3] == [0xef, 0xbb, 0xbf] { line[3..] } else { line }
+}
+
 pub spec fn is_blank(line: [u8]) -> Bool {
-  every byte in line { byte == ' ' or byte == '\t' }
+  every byte in content(line) { byte == ' ' or byte == '\t' }
 }
 
 pub spec fn spells(line: [u8], request: Request) -> Bool {

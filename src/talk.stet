@@ -4,7 +4,7 @@ import shared_state { SharedState }
 import server/listener
 import ./commands
 import ./protocol
-import ./protocol_spec { is_blank, spells }
+import ./protocol_spec { content, is_blank, spells }
 import ./refusal { Refusal }
 import ./reports
 import ./yard { Yard }
@@ -22,7 +22,9 @@ pub const options: listener.Options = listener.Options {
 
 pub fn handle_connection(edit connection: listener.Connection) {
   claim before respond(line) {
-    last listener.Connection.read_line returned read and read == line and not is_blank(line)
+    last listener.Connection.read_line returned read
+      and line == content(read)
+      and not is_blank(read)
   }
 
   // No request is skipped. Each is run before the next is read, and nothing else takes any input.
