@@ -4,6 +4,8 @@ import server/scenarios { checkpoint, close, kill, send_sigterm, start, wait, wr
 
 with scenarios
 
+const mark = "\u{feff}"  // A byte order mark.
+
 fn with_server(scenario: fn()) {
   scenarios.run(main, settings: ["--listen", "127.0.0.1:8090", "--run", "t"], scenario)
 }
@@ -34,8 +36,9 @@ test "a line that isn't a request closes the connection, and the lines after it 
   })
 }
 
-test "a line may be 1,024 bytes long" {
-  with_server(() => { expect send("crew", "TRAINS".pad_end(1_024)) == "OK 0" })
+test "a line may be 1,024 bytes long, including any byte order mark" {
+  line = each("TRAINS".pad_end(1_024), mark + "TRAINS".pad_end(1_021))
+  with_server(() => { expect send("crew", line) == "OK 0" })
 }
 
 // What has arrived may be a valid request too, but for another train.
@@ -81,8 +84,6 @@ test "a shutdown doesn't wait for an idle caller" {
 
 // ## Scripts from files
 
-const mark = "\u{feff}"  // A byte order mark.
-
 test "a blank line gets no reply, and leaves the connection open" {
   with_server(() => {
     reply = write_bytes("crew", "\nLOCO taurus 1928 44000\n\n \t\n\r\nFIND taurus\r\n\n", 1s)
@@ -109,6 +110,9 @@ test "a line that isn't a request still ends the script, however blank it looks"
     ("\u{c}", "unknown"),
     ("\u{a0}", "unknown"),
     ("\r ", "unknown"),
+    (" {mark}", "unknown"),
+    ("{mark}{mark}", "unknown"),
+    (mark + " ".repeat(1_022), "too_long"),
     (" ".repeat(1_025), "too_long"),
   )
   with_server(() => {
@@ -117,6 +121,24 @@ test "a line that isn't a request still ends the script, however blank it looks"
     expect reply.bytes().utf8_lossy() == "ERR {refusal}\n"
     expect reply.is_closed()
     expect send("crew", "FIND taurus") == "OK t-1"
+  })
+}
+
+test "a part of a byte order mark is bad UTF-8" {
+  with_server(() => {
+    reply = write_bytes("script", concat([mark.bytes[..each(1, 2)], "TRAINS\nTRAINS\n"]), 1s)
+    expect reply.bytes() == "ERR unknown\n"
+    expect reply.is_closed()
+  })
+}
+
+test "a byte order mark may arrive in pieces" {
+  with_server(() => {
+    for at in 0..3 {
+      expect write_bytes("slow", mark.bytes[at..at + 1], 1s).bytes().is_empty()
+    }
+
+    expect send("slow", "TRAINS") == "OK 0"
   })
 }
 

@@ -13,6 +13,8 @@ import ./yard { Minutes }
 // How far a platform's end may be from the train's front, which covers the longest train.
 type Offset = Int where -100_000_000 <= it <= 100_000_000
 
+const byte_order_mark = "\u{feff}"
+
 pub type Request = query(Query) | command(Command)
 
 pub type Query =
@@ -34,6 +36,12 @@ pub type Command =
   | control(id: Formation, control: Control)
   | set_condition(name: Name, part: Part, condition: Condition)
   | advance(Minutes)
+
+// Returns the part of a line that's to be parsed, or none if the line is blank.
+pub fn request_text(line: [u8]) -> [u8]? {
+  text = line.strip_prefix(byte_order_mark) else line
+  if text.all(byte => byte is ' ' | '\t') { none } else { text }
+}
 
 pub fn parse(line: [u8]) -> Request {
   // A line is read as the request that it spells, and is refused only if it spells none.

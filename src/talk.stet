@@ -21,10 +21,11 @@ pub const options: listener.Options = listener.Options {
 }
 
 pub fn handle_connection(edit connection: listener.Connection) {
-  claim before respond(line) {
-    last listener.Connection.read_line returned read
-      and line == content(read)
-      and not is_blank(read)
+  // What's run is the line that was just read, without its byte order mark, and is never blank.
+  claim before respond(request) {
+    last listener.Connection.read_line returned line
+      and request == content(line)
+      and not is_blank(line)
   }
 
   // No request is skipped. Each is run before the next is read, and nothing else takes any input.
@@ -53,9 +54,8 @@ pub fn handle_connection(edit connection: listener.Connection) {
   loop {
     connection.mark_idle()  // A shutdown doesn't wait for a connection that is between requests.
     line = connection.read_line(max_line_size)
-    if line.all(byte => byte is ' ' | '\t') { continue }
-
-    reply = respond(line) catch refusal {
+    request = protocol.request_text(line) else continue
+    reply = respond(request) catch refusal {
       // The caller may be speaking another protocol, so its later lines mustn't run as commands.
       if refusal is :unknown { return connection.send("ERR unknown\n") }
       "ERR {refusal.name}"

@@ -8,7 +8,7 @@ import tasks
 
 fn main() {
   with_server(port => read_to_the_end(port, ""))
-  with_server(port => read_to_the_end(port, "{" \t".repeat(512)}\r\n{"\n".repeat(1000)}"))
+  with_server(port => read_to_the_end(port, "{" \t".repeat(512)}\r\n{"\n".repeat(1000)}\u{feff}"))
   with_server(port => hang_up(port, [coaches(300).join("")]))
   with_server(port => hang_up(port, coaches(30)))
 }
