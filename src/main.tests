@@ -142,6 +142,17 @@ test "a byte order mark may arrive in pieces" {
   })
 }
 
+test "a script that begins as HTTP is closed with no reply, whatever is skipped before that" {
+  script = "{each("", "\n", mark)}{each("POST", "FIND")} / HTTP/1.1\r\n\r\nREMOVE t-1\n"
+  with_server(() => {
+    expect send("crew", "LOCO taurus 1928 44000") == "OK t-1"
+    reply = write_bytes("script", script, 1s)
+    expect reply.bytes().utf8_lossy() == ""
+    expect reply.is_closed()
+    expect send("crew", "FIND taurus") == "OK t-1"
+  })
+}
+
 // These are accepted, refused or end the script, and most depend on those before them.
 const script_lines: List<Text> = [
   "LOCO taurus 1928 44000",
@@ -152,6 +163,7 @@ const script_lines: List<Text> = [
   "TRAINS",
   "FIND",
   "# tidy up",
+  "FIND / HTTP/1.1",
 ]
 
 type Spaces = List<Bool> where it.size <= 4  // Each is a tab if it's true.
