@@ -153,6 +153,17 @@ test "a script that begins as HTTP is closed with no reply, whatever is skipped 
   })
 }
 
+test "a line that's only like HTTP, or isn't the first request, is answered as any other" {
+  (script, replies) = each(
+    ("FIND / HTTP/1.1 ", "ERR arguments"),
+    ("FIND a\tb HTTP/1.1", "ERR arguments"),
+    ("FIND / HTTP/one", "ERR arguments"),
+    ("FIND: / HTTP/1.1", "ERR unknown"),
+    ("TRAINS\nFIND / HTTP/1.1\nTRAINS", "OK 0\nERR arguments\nOK 0"),
+  )
+  with_server(() => { expect send("script", "{each("", "\n")}{script}") == replies })
+}
+
 // These are accepted, refused or end the script, and most depend on those before them.
 const script_lines: List<Text> = [
   "LOCO taurus 1928 44000",

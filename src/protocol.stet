@@ -43,6 +43,15 @@ pub fn request_text(line: [u8]) -> [u8]? {
   if text.all(byte => byte is ' ' | '\t') { none } else { text }
 }
 
+// Whether the line is one that begins an HTTP request, such as "GET / HTTP/1.1".
+pub fn is_http(line: [u8]) -> Bool {
+  [method, target, version] = line.cut('\r').0.split(' ').list()[..] else return false
+  number = version.strip_prefix("HTTP/") else return false
+  method.all(byte => byte.is_letter() or byte.is_digit() or "!#$%&'*+-.^_`|~".bytes.has(byte))
+    and target.all(byte => byte > ' ')
+    and number.all(byte => byte.is_digit() or byte == '.')
+}
+
 pub fn parse(line: [u8]) -> Request {
   // A line is read as the request that it spells, and is refused only if it spells none.
   claim if succeeds { spells(line, result) }

@@ -51,17 +51,22 @@ pub fn handle_connection(edit connection: listener.Connection) {
     listener.Connection.read_line never failed and respond never failed Refusal.unknown
   }
 
+  var is_first = true
   loop {
     connection.mark_idle()  // A shutdown doesn't wait for a connection that is between requests.
     line = connection.read_line(max_line_size)
     request = protocol.request_text(line) else continue
     reply = respond(request) catch refusal {
+      // The listener closes a connection that begins as HTTP, but not after a blank line or a mark.
+      if is_first and protocol.is_http(request) { return }
+
       // The caller may be speaking another protocol, so its later lines mustn't run as commands.
       if refusal is :unknown { return connection.send("ERR unknown\n") }
       "ERR {refusal.name}"
     }
 
     connection.send("{reply}\n")
+    is_first = false
   }
 }
 
