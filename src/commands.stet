@@ -8,7 +8,7 @@ import ./train_spec { failed_positions }
 import ./yard { Yard }
 import ./yard_spec {
   fault_count, has_added, has_advanced, has_applied, has_changed_part, has_coupled, has_part,
-  has_replaced, has_reversed, has_split, has_turned, must_add, must_apply, must_couple,
+  has_replaced, has_reversed, has_split, has_turned, is_retired, must_add, must_apply, must_couple,
   must_reverse, must_split, must_turn,
 }
 
@@ -73,6 +73,13 @@ pub fn run(edit yard: Yard, command: Command) -> Text {
           and (old yard).trains.get(id) is some(train)
           and train.appearances(name) > 0)
     }
+  }
+
+  // An id that leaves the yard is retired, and stays so. This covers a command that replaces the
+  // whole yard, which the claims on Yard's methods don't.
+  claim every id: Formation {
+    has_left = (old yard).trains.has(id) and not yard.trains.has(id)
+    if has_left or is_retired(old yard, id) { is_retired(yard, id) }
   }
 
   // An app is told `stale` exactly when it has to look its train up again.

@@ -34,6 +34,12 @@ test "a name is taken until its train is removed, and an id is never used again"
   expect ask(each("TRAIN t-1", "REMOVE t-1", "TRAIN t-3", "TRAIN other-2")) == "ERR stale"
 }
 
+test "an id stays retired after the yard has been empty" {
+  set_up(["LOCO taurus 1928 44000", "REMOVE t-1", "ADVANCE 1"])
+  expect ask("LOCO vectron 1900 80000") == "OK t-2"
+  expect ask("SPEED t-1 80") == "ERR stale"
+}
+
 test "an id with a padded number doesn't reach the train" {
   set_up(["LOCO taurus 2000 60000"])
   expect ask(each("REMOVE t-01", "TRAIN t-0001")) == "ERR bad_value"

@@ -19,7 +19,7 @@ pub type Minutes = Int where 1 <= it <= 24 * 60
 
 pub type Yard {
   run: Name,
-  last_serial: Serial = 0,
+  pub readonly last_serial: Serial = 0,
   pub readonly trains: Map<Formation, Train> = Map(),
 }
   // No vehicle is in two places.

@@ -19,6 +19,11 @@ pub spec fn has_replaced(now: Yard, was: Yard, retired: [Formation], made: [Form
     }
 }
 
+// Whether no train has that id, and the numbering has passed it.
+pub spec fn is_retired(yard: Yard, id: Formation) -> Bool {
+  not yard.trains.has(id) and id.serial <= yard.last_serial
+}
+
 // ## LOCO and COACH
 
 pub spec fn must_add(yard: Yard, name: Name) -> Bool {
