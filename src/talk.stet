@@ -21,6 +21,9 @@ pub const options: listener.Options = listener.Options {
 }
 
 pub fn handle_connection(edit connection: listener.Connection) {
+  // Only main makes a yard, since a new one would give out the same ids again.
+  claim never uses Yard.new
+
   // What's run is the line that was just read, without its byte order mark, and is never blank.
   claim before respond(request) {
     last listener.Connection.read_line returned line
