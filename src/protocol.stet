@@ -10,7 +10,7 @@ import ./train { Control, End, Speed, Target }
 import ./vehicle { Centimeters, Coach, Destination, Kind, Name, Switch }
 import ./yard { Minutes }
 
-// How far a platform's end may be from the train's front, which covers the longest train.
+// How far from the train's front a caller may put a platform's end, which covers the longest train.
 type Offset = Int where -100_000_000 <= it <= 100_000_000
 
 const byte_order_mark = "\u{feff}"

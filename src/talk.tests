@@ -229,6 +229,20 @@ test "a platform stays where it is through a split or a change of leading end" {
   expect heading("TRAIN t-10") == "OK 3 length=7200 speed=0 platform=right,-800,7700"
 }
 
+test "a reversal or a split can show a platform's end beyond what may be sent" {
+  set_up(["COACH sleeper 2640 Wien 30000 10000", "PLATFORM t-1 left -100000000 100000000"])
+  expect ask("REVERSE t-1") == "OK t-2"
+  expect ask_lines("TRAIN t-2") == [
+    "OK 1 length=2640 speed=0 platform=right,-99997360,100002640",
+    "1 sleeper kind=coach facing=backward length=2640",
+  ]
+  expect ask("PLATFORM t-2 right -99997360 100002640") == "ERR bad_value"
+
+  set_up(["LOCO taurus 1928 44000", "COUPLE t-2 rear t-3 front"])
+  set_up(["PLATFORM t-4 left -100000000 100000000", "SPLIT t-4 1"])
+  expect heading("TRAIN t-6") == "OK 1 length=1928 speed=0 platform=left,-100002640,99997360"
+}
+
 test "a train forgets its platform when it moves or is coupled" {
   set_up_night_train()
   set_up(["PLATFORM t-7 left 0 9800", "SPEED t-7 160"])
