@@ -22,8 +22,9 @@ None. Those that the owner has settled are at the end.
 ## Other rules that a user would notice
 - Verbs, names and destinations are compared byte for byte, so `Wien` and `wien` are different places.
 - A number may have a sign or leading zeros.
-- A blank line has only spaces and tabs, so one with a form feed or a no-break space closes the connection.
-- A connection that begins as HTTP or TLS is closed with no reply, since a web page could have opened it.
+- A form feed or a no-break space isn't blank, so a line of those closes the connection. So does a blank line of over 1,024 bytes.
+- A blank line isn't silence, so it starts the ten minutes again.
+- A connection that begins as HTTP or TLS is closed with no reply, since a web page could have opened it. So is one whose first request is HTTP, after blank lines or a byte order mark.
 - A caller that leaves the server waiting to write for a minute is disconnected.
 - A request is only run once its newline arrives, so one that's cut off by a disconnection is dropped.
 - Queries under an earlier formation are refused just as commands are, and an id that was never given out is `stale` too. One with a padded number, such as `demo-07`, is malformed.
