@@ -93,6 +93,13 @@ test "a blank line gets no reply, and leaves the connection open" {
   })
 }
 
+test "a blank line doesn't count as silence" {
+  with_server(() => {
+    for _ in 0..2 { expect not write_bytes("quiet", "\n", 595s).is_closed() }
+    expect write_bytes("quiet", "", 10s).is_closed()
+  })
+}
+
 test "a byte order mark is ignored at the start of any line, and nowhere else" {
   with_server(() => {
     script = "{mark}LOCO taurus 1928 44000\r\n{mark}\r\n{mark}FIND taurus\nFIND {mark}taurus\n"
