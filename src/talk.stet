@@ -60,7 +60,7 @@ pub fn handle_connection(edit connection: listener.Connection) {
     line = connection.read_line(max_line_size)
     request = protocol.request_text(line) else continue
     reply = respond(request) catch refusal {
-      // The listener closes a connection that begins as HTTP, but not after a blank line or a mark.
+      // A blank line or a mark hides an opening in HTTP from the listener, so it's closed here.
       if is_first and protocol.is_http(request) { return }
 
       // The caller may be speaking another protocol, so its later lines mustn't run as commands.
