@@ -1,0 +1,312 @@
+// Examples that start from README.md's train, written as its conversations are. That's demo-5,
+// which is 7,208 cm long and stands at no platform. Every battery is full, and holds 10,000 Wh.
+//
+//     1 taurus     1,928 cm  forward   supplies 44,000 W
+//     2 sleeper    2,640 cm  forward   heats with 30,000 W  to Zürich
+//     3 couchette  2,640 cm  backward  heats with 20,000 W  to Venezia
+import shared_state
+import ./talk { SharedYard, ask, set_up }
+import ./yard { Yard }
+
+with SharedYard = shared_state.new(Yard("demo"))
+
+// Makes demo-5, and plays a conversation. A request is marked ">", and gets "OK" unless a reply
+// follows it.
+fn play(conversation: Str) {
+  set_up([
+    "LOCO taurus 1928 44000",
+    "COACH sleeper 2640 Zürich 30000 10000",
+    "COACH couchette 2640 Venezia 20000 10000",
+    "COUPLE demo-1 rear demo-2 front",
+    "COUPLE demo-4 rear demo-3 rear",
+  ])
+  for exchange in conversation.trim_prefix(">").split('>') {
+    (request, reply) = exchange.trim().cut('\n')
+    expect (request, ask(request)) == (request, reply else "OK")
+  }
+}
+
+// ## Faults
+
+test "a failed heater leaves its power to the other coach" {
+  play("""
+    > FAULT sleeper heater
+    > POWER demo-5
+    OK 2 supply=44000 wanted=24000 used=24000
+    2 sleeper heater=on essentials=2000 heating=0 charging=0 battery=10000 capacity=10000
+    3 couchette heater=on essentials=2000 heating=20000 charging=0 battery=10000 capacity=10000
+    """)
+}
+
+test "a locomotive fails at speed, and an isolated battery neither drains nor charges" {
+  play("""
+    > SPEED demo-5 160
+    > FAULT taurus supply
+    > ADVANCE 30
+    > FAULT sleeper battery
+    > ADVANCE 60
+    > REPAIR taurus supply
+    > HEAT demo-5 all off
+    > POWER demo-5
+    OK 2 supply=44000 wanted=9000 used=9000
+    2 sleeper heater=off essentials=2000 heating=0 charging=0 battery=9000 capacity=10000
+    3 couchette heater=off essentials=2000 heating=0 charging=5000 battery=7000 capacity=10000
+    """)
+}
+
+test "a door that fails locks, and stays locked after its repair" {
+  play("""
+    > PLATFORM demo-5 left -1000 8000
+    > RELEASE demo-5 all left
+    > FAULT couchette door-left
+    > FAULT sleeper door-left
+    > REPAIR sleeper door-left
+    > DOORS demo-5
+    OK 2
+    2 sleeper alongside=yes released=none own_side=none
+    3 couchette alongside=yes released=left own_side=right
+    """)
+}
+
+test "a failed door counts only if its coach is alongside" {
+  play("""
+    > PLATFORM demo-5 left 0 5000
+    > FAULT couchette door-right
+    > RELEASE demo-5 3 left
+    ERR off_platform
+    > RELEASE demo-5 all left
+    > FAULT sleeper door-left
+    > RELEASE demo-5 all right
+    ERR wrong_side
+    > RELEASE demo-5 all left
+    ERR door_fault
+    > SPEED demo-5 80
+    """)
+}
+
+test "a failed door in a backward coach stays locked, and follows a reversal" {
+  play("""
+    > PLATFORM demo-5 left -1000 8000
+    > FAULT couchette door-right
+    > RELEASE demo-5 3 left
+    ERR door_fault
+    > RELEASE demo-5 all left
+    OK failed=3
+    > DOORS demo-5
+    OK 2
+    2 sleeper alongside=yes released=left own_side=left
+    3 couchette alongside=yes released=none own_side=none
+    > REVERSE demo-5
+    OK demo-6
+    > FAULTS demo-6
+    OK 1
+    1 couchette door-right side=right
+    > FAULTS demo-5
+    ERR stale
+    """)
+}
+
+test "a refused fault, and the repair of a sound part, change nothing" {
+  play("""
+    > FAULT nobody wheel
+    ERR bad_value
+    > FAULT nobody heater
+    ERR no_such_vehicle
+    > FAULT taurus heater
+    ERR no_such_part
+    > REPAIR sleeper supply
+    ERR no_such_part
+    > REPAIR sleeper heater
+    > FAULTS demo-5
+    OK 0
+    """)
+}
+
+test "a weaker locomotive takes over from a failed one, and behind a broken line" {
+  play("""
+    > LOCO vectron 1898 12000
+    OK demo-6
+    > COUPLE demo-5 rear demo-6 front
+    OK demo-7
+    > FAULT taurus supply
+    > POWER demo-7
+    OK 2 supply=12000 wanted=54000 used=12000
+    2 sleeper heater=on essentials=2000 heating=4800 charging=0 battery=10000 capacity=10000
+    3 couchette heater=on essentials=2000 heating=3200 charging=0 battery=10000 capacity=10000
+    > REPAIR taurus supply
+    > FAULT sleeper line
+    > ADVANCE 90
+    > POWER demo-7
+    OK 2 supply=56000 wanted=59000 used=12000
+    2 sleeper heater=on essentials=0 heating=0 charging=0 battery=7000 capacity=10000
+    3 couchette heater=on essentials=2000 heating=10000 charging=0 battery=10000 capacity=10000
+    """)
+}
+
+test "faults are listed in order, once each, and stay with their vehicles at a split" {
+  play("""
+    > FAULT couchette line
+    > FAULT couchette door-left
+    > FAULT couchette line
+    > FAULT taurus supply
+    > FAULTS demo-5
+    OK 3
+    1 taurus supply
+    3 couchette door-left side=right
+    3 couchette line
+    > SPLIT demo-5 2
+    OK demo-6 demo-7
+    > FAULTS demo-7
+    OK 2
+    1 couchette door-left side=right
+    1 couchette line
+    """)
+}
+
+// ## Turning a vehicle
+
+test "a coach is turned and turned back, and each turn gives a new id" {
+  play("""
+    > TURN demo-5 2
+    OK demo-6
+    > TRAIN demo-6
+    OK 3 length=7208 speed=0 platform=none
+    1 taurus kind=loco facing=forward length=1928
+    2 sleeper kind=coach facing=backward length=2640
+    3 couchette kind=coach facing=backward length=2640
+    > TURN demo-6 2
+    OK demo-7
+    > TRAIN demo-7
+    OK 3 length=7208 speed=0 platform=none
+    1 taurus kind=loco facing=forward length=1928
+    2 sleeper kind=coach facing=forward length=2640
+    3 couchette kind=coach facing=backward length=2640
+    > TRAIN demo-5
+    ERR stale
+    > FIND sleeper
+    OK demo-7
+    """)
+}
+
+test "a turned coach's failed door is on the train's other side" {
+  play("""
+    > PLATFORM demo-5 left -1000 8000
+    > FAULT couchette door-right
+    > RELEASE demo-5 3 left
+    ERR door_fault
+    > TURN demo-5 3
+    OK demo-6
+    > FAULTS demo-6
+    OK 1
+    3 couchette door-right side=right
+    > RELEASE demo-6 all left
+    > DOORS demo-6
+    OK 2
+    2 sleeper alongside=yes released=left own_side=left
+    3 couchette alongside=yes released=left own_side=left
+    """)
+}
+
+test "the locomotive is turned during a stop, and the coaches are as they were" {
+  play("""
+    > PLATFORM demo-5 left 0 5000
+    > RELEASE demo-5 all left
+    > TURN demo-5 1
+    OK demo-6
+    > TRAIN demo-6
+    OK 3 length=7208 speed=0 platform=left,0,5000
+    1 taurus kind=loco facing=backward length=1928
+    2 sleeper kind=coach facing=forward length=2640
+    3 couchette kind=coach facing=backward length=2640
+    > DOORS demo-6
+    OK 2
+    2 sleeper alongside=yes released=left own_side=left
+    3 couchette alongside=no released=none own_side=none
+    """)
+}
+
+test "a turned coach keeps its destination, heating, battery and broken line" {
+  play("""
+    > ROUTE demo-5 3 Milano
+    > HEAT demo-5 3 off
+    > FAULT couchette line
+    > ADVANCE 90
+    > TURN demo-5 3
+    OK demo-6
+    > DESTINATIONS demo-6
+    OK 2
+    Zürich 2:sleeper
+    Milano 3:couchette
+    > POWER demo-6
+    OK 2 supply=44000 wanted=39000 used=32000
+    2 sleeper heater=on essentials=2000 heating=30000 charging=0 battery=10000 capacity=10000
+    3 couchette heater=off essentials=0 heating=0 charging=0 battery=7000 capacity=10000
+    """)
+}
+
+test "turning a coach on its own leaves the platform's side and distances alone" {
+  play("""
+    > COACH diner 2640 Wien 10000 10000
+    OK demo-6
+    > PLATFORM demo-6 right -500 9000
+    > TURN demo-6 1
+    OK demo-7
+    > TRAIN demo-7
+    OK 1 length=2640 speed=0 platform=right,-500,9000
+    1 diner kind=coach facing=backward length=2640
+    """)
+}
+
+test "a turn's refusals come in order, and use up no id" {
+  play("""
+    > TURN demo-5
+    ERR arguments
+    > TURN demo-4 all
+    ERR bad_value
+    > TURN demo-4 9
+    ERR stale
+    > SPEED demo-5 80
+    > TURN demo-5 9
+    ERR moving
+    > SPEED demo-5 0
+    > TURN demo-5 0
+    ERR no_such_position
+    > TURN demo-5 4
+    ERR no_such_position
+    > TURN demo-5 3
+    OK demo-6
+    """)
+}
+
+test "a coach isn't turned until its own door is locked, though others may stay released" {
+  play("""
+    > PLATFORM demo-5 left -1000 8000
+    > RELEASE demo-5 all left
+    > TURN demo-5 4
+    ERR no_such_position
+    > TURN demo-5 3
+    ERR doors_released
+    > DOORS demo-5
+    OK 2
+    2 sleeper alongside=yes released=left own_side=left
+    3 couchette alongside=yes released=left own_side=right
+    > LOCK demo-5 3
+    > TURN demo-5 3
+    OK demo-6
+    > DOORS demo-6
+    OK 2
+    2 sleeper alongside=yes released=left own_side=left
+    3 couchette alongside=yes released=none own_side=none
+    """)
+}
+
+test "a failed door that's turned to the platform stays locked" {
+  play("""
+    > PLATFORM demo-5 left -1000 8000
+    > FAULT sleeper door-right
+    > TURN demo-5 2
+    OK demo-6
+    > RELEASE demo-6 all left
+    OK failed=2
+    """)
+}
