@@ -26,6 +26,90 @@ fn play(conversation: Str) {
   }
 }
 
+// ## Requests
+
+test "a number may have a sign or leading zeros, and is shown without them" {
+  play("""
+    > LOCO vectron +1900 080000
+    OK demo-6
+    > TURN demo-6 +01
+    OK demo-7
+    > TRAIN demo-7
+    OK 1 length=1900 speed=0 platform=none
+    1 vectron kind=loco facing=backward length=1900
+    > POWER demo-7
+    OK 0 supply=80000 wanted=0 used=0
+    """)
+}
+
+test "names and destinations that differ only in their capitals are different" {
+  play("""
+    > COACH Sleeper 2640 zürich 30000 10000
+    OK demo-6
+    > COUPLE demo-5 rear demo-6 front
+    OK demo-7
+    > DESTINATIONS demo-7
+    OK 3
+    Zürich 2:sleeper
+    Venezia 3:couchette
+    zürich 4:Sleeper
+    > FIND SLEEPER
+    ERR no_such_vehicle
+    """)
+}
+
+test "a split's and a release's refusals come in order, and a malformed word comes first" {
+  play("""
+    > PLATFORM demo-5 left -1000 8000
+    > RELEASE demo-5 all left
+    > SPLIT demo-5 9
+    ERR doors_released
+    > LOCK demo-5 all
+    > SPEED demo-5 80
+    > SPLIT demo-5 9
+    ERR moving
+    > RELEASE demo-5 9 left
+    ERR no_such_position
+    > RELEASE demo-5 1 left
+    ERR not_a_coach
+    > RELEASE demo-4 all up
+    ERR bad_value
+    """)
+}
+
+// ## Doors
+
+test "a locomotive on its own has no door to release, but accepts LOCK and HEAT for all" {
+  play("""
+    > SPLIT demo-5 1
+    OK demo-6 demo-7
+    > PLATFORM demo-6 left -1000 8000
+    > RELEASE demo-6 all left
+    ERR off_platform
+    > LOCK demo-6 all
+    > HEAT demo-6 all off
+    > DOORS demo-6
+    OK 0
+    """)
+}
+
+// ## Batteries
+
+test "a battery's charge is shown rounded down, but no part of a watt-hour is lost" {
+  play("""
+    > SPLIT demo-5 2
+    OK demo-6 demo-7
+    > ADVANCE 1
+    > POWER demo-7
+    OK 1 supply=0 wanted=24000 used=0
+    1 couchette heater=on essentials=0 heating=0 charging=0 battery=9966 capacity=10000
+    > ADVANCE 2
+    > POWER demo-7
+    OK 1 supply=0 wanted=27000 used=0
+    1 couchette heater=on essentials=0 heating=0 charging=0 battery=9900 capacity=10000
+    """)
+}
+
 // ## Faults
 
 test "a failed heater leaves its power to the other coach" {
@@ -160,6 +244,37 @@ test "faults are listed in order, once each, and stay with their vehicles at a s
     OK 2
     1 couchette door-left side=right
     1 couchette line
+    """)
+}
+
+test "a moving train can be removed, and a new coach that takes a name from it is sound" {
+  play("""
+    > FAULT sleeper heater
+    > SPEED demo-5 160
+    > REMOVE demo-5
+    > COACH sleeper 2640 Wien 30000 10000
+    OK demo-6
+    > FAULTS demo-6
+    OK 0
+    """)
+}
+
+test "a coach with no locomotive, a broken line and a flat battery still moves and releases" {
+  play("""
+    > SPLIT demo-5 2
+    OK demo-6 demo-7
+    > FAULT couchette line
+    > ADVANCE 300
+    > POWER demo-7
+    OK 1 supply=0 wanted=27000 used=0
+    1 couchette heater=on essentials=0 heating=0 charging=0 battery=0 capacity=10000
+    > SPEED demo-7 20
+    > SPEED demo-7 0
+    > PLATFORM demo-7 left 0 2640
+    > RELEASE demo-7 1 left
+    > DOORS demo-7
+    OK 1
+    1 couchette alongside=yes released=left own_side=right
     """)
 }
 
