@@ -15,6 +15,25 @@ fn send(connection: Str, request: Str) -> Text {
   write_bytes(connection, "{request}\n", 10s).bytes().utf8_lossy().trim_end()
 }
 
+// Sends a script, which has to get just those replies and then have its connection closed.
+fn expect_closed_after(script: [u8], replies: Str) {
+  reply = write_bytes("script", script, 1s)
+  expect reply.bytes() == replies
+  expect reply.is_closed()
+}
+
+// Starts a server with one locomotive, and sends `opening` with a line after it that would remove
+// the locomotive. The connection has to close after `replies`, and the locomotive has to survive.
+fn expect_to_end_script(opening: [u8], replies: Str) {
+  with_server(() => {
+    expect send("crew", "LOCO taurus 1928 44000") == "OK t-1"
+    expect_closed_after(concat([opening, "REMOVE t-1\n"]), replies)
+    expect send("crew", "FIND taurus") == "OK t-1"
+  })
+}
+
+// ## Connections
+
 test "callers share the yard, and a refusal leaves the connection open" {
   with_server(() => {
     expect send("a", "LOCO taurus 2000 60000\r\nTRAIN t-9\nFIND taurus")
@@ -24,14 +43,9 @@ test "callers share the yard, and a refusal leaves the connection open" {
 }
 
 test "a line that isn't a request closes the connection, and the lines after it aren't run" {
+  (line, refusal) = each(("HELLO", "unknown"), ("TRAINS".pad_end(1_025), "too_long"))
   with_server(() => {
-    long_line = "TRAINS".pad_end(1_025)
-    for (line, refusal) in [("HELLO", "unknown"), (long_line[..], "too_long")] {
-      reply = write_bytes(refusal, "{line}\nLOCO taurus 2000 60000\n", 1s)
-      expect reply.bytes() == "ERR {refusal}\n"
-      expect reply.is_closed()
-    }
-
+    expect_closed_after("{line}\nLOCO taurus 2000 60000\n", "ERR {refusal}\n")
     expect send("crew", "TRAINS") == "OK 0"
   })
 }
@@ -104,9 +118,7 @@ test "a byte order mark is ignored at the start of any line, and nowhere else" {
   with_server(() => {
     script = "{mark}LOCO taurus 1928 44000\r\n{mark}\r\n{mark}FIND taurus\nFIND {mark}taurus\n"
       + "{mark}{mark}FIND taurus\nREMOVE t-1\n"
-    reply = write_bytes("script", script, 1s)
-    expect reply.bytes().utf8_lossy() == "OK t-1\nOK t-1\nERR bad_value\nERR unknown\n"
-    expect reply.is_closed()
+    expect_closed_after(script, "OK t-1\nOK t-1\nERR bad_value\nERR unknown\n")
     expect send("crew", "FIND taurus") == "OK t-1"
   })
 }
@@ -122,21 +134,11 @@ test "a line that isn't a request still ends the script, however blank it looks"
     (mark + " ".repeat(1_022), "too_long"),
     (" ".repeat(1_025), "too_long"),
   )
-  with_server(() => {
-    expect send("crew", "LOCO taurus 1928 44000") == "OK t-1"
-    reply = write_bytes("script", "{lines}\nREMOVE t-1\n", 1s)
-    expect reply.bytes().utf8_lossy() == "ERR {refusal}\n"
-    expect reply.is_closed()
-    expect send("crew", "FIND taurus") == "OK t-1"
-  })
+  expect_to_end_script("{lines}\n", "ERR {refusal}\n")
 }
 
 test "a part of a byte order mark is bad UTF-8" {
-  with_server(() => {
-    reply = write_bytes("script", concat([mark.bytes[..each(1, 2)], "TRAINS\nTRAINS\n"]), 1s)
-    expect reply.bytes() == "ERR unknown\n"
-    expect reply.is_closed()
-  })
+  expect_to_end_script(concat([mark.bytes[..each(1, 2)], "TRAINS\n"]), "ERR unknown\n")
 }
 
 test "a byte order mark may arrive in pieces" {
@@ -150,14 +152,7 @@ test "a byte order mark may arrive in pieces" {
 }
 
 test "a script that begins as HTTP is closed with no reply, whatever is skipped before that" {
-  script = "{each("", "\n", mark)}{each("POST", "FIND")} / HTTP/1.1\r\n\r\nREMOVE t-1\n"
-  with_server(() => {
-    expect send("crew", "LOCO taurus 1928 44000") == "OK t-1"
-    reply = write_bytes("script", script, 1s)
-    expect reply.bytes().utf8_lossy() == ""
-    expect reply.is_closed()
-    expect send("crew", "FIND taurus") == "OK t-1"
-  })
+  expect_to_end_script("{each("", "\n", mark)}{each("POST", "FIND")} / HTTP/1.1\r\n\r\n", "")
 }
 
 test "a line that's only like HTTP, or isn't the first request, is answered as any other" {
@@ -170,6 +165,8 @@ test "a line that's only like HTTP, or isn't the first request, is answered as a
   )
   with_server(() => { expect send("script", "{each("", "\n")}{script}") == replies })
 }
+
+// ## Random scripts
 
 // These are accepted, refused or end the script, and most depend on those before them.
 const script_lines: List<Text> = [
