@@ -1,151 +1,146 @@
 // Tries the built server, for what a simulation can't show: real sockets and the largest sizes.
-// It's run with the program's path in PROGRAM and a free port in PORT.
-import exec
-import net
-import settings
-import server/listener
+import ./harness { Caller, with_server }
 
 fn main() {
-  program = Env.get("PROGRAM") else panic("PROGRAM isn't set")
-  port = settings.port("PORT") else panic("PORT isn't set")
-  command = exec.any_program(program, ["--listen", "127.0.0.1:{port}", "--run", "t"])
-  :started(server) = exec.start(command, exec.Start { output: :pipe, error: :inherit })
-    else panic("the server didn't start")
-  if Exec.stream(server, :output)?.next() is none { panic("the server didn't start") }
-
-  socket = net.connect("127.0.0.1", port)
-  var connection = listener.wrap_outgoing(socket.id(), 30s)
-  fill_yard(edit connection)
-  run_longest_train(edit connection)
-  race_to_reverse(port, "t-3001", "OK t-3003")
-
-  if exec.stop(server, :term, 10s) is not :exited(0) { panic("the server didn't stop cleanly") }
+  with_server(() => {
+    var crew = Crew { caller: Caller() }
+    vehicles = crew.fill_yard()
+    train = crew.reverse(crew.couple_all(vehicles))
+    crew.stop_at_platform(train)
+    crew.break_everything(train)
+    crew.run_to_next_stop(train)
+    portion = crew.remove_rear_half(crew.turn_every_vehicle(train))
+    race_to_reverse(portion, "OK {crew.next_id()}")
+  })
 }
 
-fn next_line(edit connection: listener.Connection) -> Text {
-  connection.read_line(1 << 20).utf8_lossy()
+// A caller that counts the ids that have been given out, so it knows which one each reply must
+// have.
+unique type Crew { caller: Caller, ids_given: Int = 0 }
+
+fn Crew.next_id(edit self) -> Text {
+  @ids_given += 1
+  "demo-{@ids_given}"
 }
 
-// Sends a request, and panics unless the first line of its reply is `expected`.
-fn exchange(edit connection: listener.Connection, request: Str, expected: Str) {
-  connection.send("{request}\n")
-  reply = next_line(edit connection)
-  if reply != expected { panic("{request} got {reply}, and not {expected}") }
-}
-
-fn longest_name(number: Int) -> Text { number.zero_pad(64) }
-
-// Adds a locomotive and 999 coaches, with every value at its limit.
-fn fill_yard(edit connection: listener.Connection) {
-  exchange(edit connection, "LOCO {longest_name(1)} 100000 10000000", "OK t-1")
-  for number in 2..=1000 {
-    request = "COACH {longest_name(number)} 100000 {number.zero_pad(128)} 10000000 10000000"
-    exchange(edit connection, request, "OK t-{number}")
-  }
-
-  exchange(edit connection, "LOCO one-too-many 2000 0", "ERR yard_full")
-}
-
-// Couples the whole yard into one train, and sends it each kind of request.
-fn run_longest_train(edit connection: listener.Connection) {
-  skip_listing(edit connection, "TRAINS", 1000)
-  exchange(edit connection, "ADVANCE 1440", "OK")
-
-  var id = 1
-  for coach in 2..=1000 {
-    exchange(edit connection, "COUPLE t-{id} rear t-{coach} rear", "OK t-{coach + 999}")
-    id = coach + 999
-  }
-
-  exchange(edit connection, "REVERSE t-1999", "OK t-2000")
-  exchange(edit connection, "FIND {longest_name(1)}", "OK t-2000")
-  for request in [
-    "PLATFORM t-2000 left -100000000 100000000",
-    "RELEASE t-2000 all left",
-    "HEAT t-2000 all off",
-    "ADVANCE 1440",
-    "HEAT t-2000 all on",
-  ] {
-    exchange(edit connection, request, "OK")
-  }
-
-  skip_listing(edit connection, "TRAINS", 1)
-  skip_listing(edit connection, "DOORS t-2000", 999)
-  skip_listing(edit connection, "DESTINATIONS t-2000", 999)
-  skip_listing(
-    edit connection,
-    "POWER t-2000",
-    999,
-    " supply=10000000 wanted=9991998000 used=9999990",
-  )
-  break_everything(edit connection)
-
-  for request in [
-    "LOCK t-2000 all",
-    "ROUTE t-2000 all Wien",
-    "SPEED t-2000 1000",
-    "SPEED t-2000 0",
-  ] {
-    exchange(edit connection, request, "OK")
-  }
-
-  skip_listing(edit connection, "TRAIN t-2000", 1000, " length=100000000 speed=0 platform=none")
-  for position in 1..=1000 {
-    exchange(edit connection, "TURN t-{1999 + position} {position}", "OK t-{2000 + position}")
-  }
-
-  skip_listing(edit connection, "FAULTS t-3000", 4996)
-  exchange(edit connection, "SPLIT t-3000 500", "OK t-3001 t-3002")
-  exchange(edit connection, "REMOVE t-3002", "OK")
-}
-
-// Gives t-2000 the most sections that it can have, and then every fault.
-fn break_everything(edit connection: listener.Connection) {
-  for number in 2..=1000 by 2 {
-    exchange(edit connection, "FAULT {longest_name(number)} line", "OK")
-  }
-
-  exchange(edit connection, "ADVANCE 1440", "OK")
-  skip_listing(edit connection, "POWER t-2000", 999, " supply=10000000 wanted=9996993000 used=0")
-
-  // The train has been reversed, so coach 2 is at position 999.
-  for number in 3..=1000 { break_coach(edit connection, number) }
-  positions = List.filled_by(998, index => "{index + 1}").join(",")
-  exchange(edit connection, "RELEASE t-2000 all left", "OK failed={positions}")
-  break_coach(edit connection, 2)
-  exchange(edit connection, "RELEASE t-2000 all left", "ERR door_fault")
-
-  for part in ["supply", "line"] {
-    exchange(edit connection, "FAULT {longest_name(1)} {part}", "OK")
-  }
-
-  skip_listing(edit connection, "FAULTS t-2000", 4997)
-  exchange(edit connection, "REPAIR {longest_name(1)} line", "OK")
-  skip_listing(edit connection, "FAULTS t-2000", 4996)
-}
-
-fn break_coach(edit connection: listener.Connection, number: Int) {
-  for part in ["door-left", "door-right", "heater", "battery", "line"] {
-    exchange(edit connection, "FAULT {longest_name(number)} {part}", "OK")
-  }
+// Sends a request that has to make one train, and returns its id.
+fn Crew.make_train(edit self, request: Str) -> Text {
+  id = @next_id()
+  @caller.exchange(request, "OK {id}")
+  id
 }
 
 // Checks a listing's first line, and reads past its rows.
-fn skip_listing(edit connection: listener.Connection, request: Str, rows: Int, facts: Str = "") {
-  exchange(edit connection, request, "OK {rows}{facts}")
-  for _ in 0..rows { _ = next_line(edit connection) }
+fn Crew.skip_listing(edit self, request: Str, rows: Int, facts: Str = "") {
+  @caller.exchange(request, "OK {rows}{facts}")
+  for _ in 0..rows { _ = @caller.next_line() }
+}
+
+// Vehicle 1 is the locomotive, and the others are coaches.
+fn longest_name(number: Int) -> Text { number.zero_pad(64) }
+
+// Adds a locomotive and 999 coaches, with every value at its limit, and returns their ids.
+fn Crew.fill_yard(edit self) -> List<Text> {
+  var ids: List<Text> = [@make_train("LOCO {longest_name(1)} 100000 10000000")]
+  for number in 2..=1000 {
+    request = "COACH {longest_name(number)} 100000 {number.zero_pad(128)} 10000000 10000000"
+    ids.push(@make_train(request))
+  }
+
+  @caller.exchange("LOCO one-too-many 2000 0", "ERR yard_full")
+  @skip_listing("TRAINS", 1000)
+  @caller.exchange("ADVANCE 1440")
+  ids
+}
+
+// Couples the vehicles into one train, and returns its id.
+fn Crew.couple_all(edit self, ids: [Text]) -> Text {
+  var train = ids[0]
+  for coach in ids[1..] { train = @make_train("COUPLE {train} rear {coach} rear") }
+
+  train
+}
+
+// Puts the locomotive at the rear, and returns the new id.
+fn Crew.reverse(edit self, train: Str) -> Text {
+  reversed = @make_train("REVERSE {train}")
+  @caller.exchange("FIND {longest_name(1)}", "OK {reversed}")
+  reversed
+}
+
+// Leaves the train at the longest platform, with its doors released.
+fn Crew.stop_at_platform(edit self, train: Str) {
+  @caller.exchange("PLATFORM {train} left -100000000 100000000")
+  @caller.exchange("RELEASE {train} all left")
+  @caller.exchange("HEAT {train} all off")
+  @caller.exchange("ADVANCE 1440")
+  @caller.exchange("HEAT {train} all on")
+
+  @skip_listing("TRAINS", 1)
+  @skip_listing("DOORS {train}", 999)
+  @skip_listing("DESTINATIONS {train}", 999)
+  @skip_listing("POWER {train}", 999, " supply=10000000 wanted=9991998000 used=9999990")
+}
+
+// Gives the train the most sections that it can have, and then every fault. Only the locomotive's
+// line is repaired again.
+fn Crew.break_everything(edit self, train: Str) {
+  for number in 2..=1000 by 2 { @caller.exchange("FAULT {longest_name(number)} line") }
+
+  @caller.exchange("ADVANCE 1440")
+  @skip_listing("POWER {train}", 999, " supply=10000000 wanted=9996993000 used=0")
+
+  // The train has been reversed, so coach 2 is at position 999.
+  for number in 3..=1000 { @break_coach(number) }
+  positions = List.filled_by(998, index => "{index + 1}").join(",")
+  @caller.exchange("RELEASE {train} all left", "OK failed={positions}")
+  @break_coach(2)
+  @caller.exchange("RELEASE {train} all left", "ERR door_fault")
+
+  for part in ["supply", "line"] { @caller.exchange("FAULT {longest_name(1)} {part}") }
+
+  @skip_listing("FAULTS {train}", 4997)
+  @caller.exchange("REPAIR {longest_name(1)} line")
+  @skip_listing("FAULTS {train}", 4996)
+}
+
+fn Crew.break_coach(edit self, number: Int) {
+  for part in ["door-left", "door-right", "heater", "battery", "line"] {
+    @caller.exchange("FAULT {longest_name(number)} {part}")
+  }
+}
+
+fn Crew.run_to_next_stop(edit self, train: Str) {
+  @caller.exchange("LOCK {train} all")
+  @caller.exchange("ROUTE {train} all Wien")
+  @caller.exchange("SPEED {train} 1000")
+  @caller.exchange("SPEED {train} 0")
+  @skip_listing("TRAIN {train}", 1000, " length=100000000 speed=0 platform=none")
+}
+
+// Returns the train's last id. It has to keep all of its faults.
+fn Crew.turn_every_vehicle(edit self, take train: Text) -> Text {
+  for position in 1..=1000 { train = @make_train("TURN {train} {position}") }
+
+  @skip_listing("FAULTS {train}", 4996)
+  train
+}
+
+// Returns the id of the half that's left.
+fn Crew.remove_rear_half(edit self, train: Str) -> Text {
+  front = @next_id()
+  rear = @next_id()
+  @caller.exchange("SPLIT {train} 500", "OK {front} {rear}")
+  @caller.exchange("REMOVE {rear}")
+  front
 }
 
 // A hundred callers reverse the same formation at once, and only one may succeed.
-fn race_to_reverse(port: net.Port, id: Str, winning_reply: Str) {
-  var callers = List<net.Conn>()
-  for _ in 0..100 { callers.push(net.connect("127.0.0.1", port)) }
-  for caller in callers { caller.add("REVERSE {id}\n".bytes) }
-
-  replies = callers.map(caller => {
-    var connection = listener.wrap_outgoing(caller.id(), 30s)
-    next_line(edit connection)
-  })
+fn race_to_reverse(train: Str, winning_reply: Str) {
+  var callers = List<Caller>(), replies = List<Text>()
+  for _ in 0..100 { callers.push(Caller()) }
+  for caller in callers { caller.send("REVERSE {train}\n") }
+  for edit caller in callers { replies.push(caller.next_line()) }
 
   if replies.filter(reply => reply != "ERR stale") != [winning_reply] {
     panic("the race didn't have exactly one winner")
