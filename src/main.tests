@@ -151,8 +151,10 @@ test "a byte order mark may arrive in pieces" {
   })
 }
 
+// With nothing before it, a line meets the listener's test for HTTP. Otherwise it meets `is_http`.
 test "a script that begins as HTTP is closed with no reply, whatever is skipped before that" {
-  expect_to_end_script("{each("", "\n", mark)}{each("POST", "FIND")} / HTTP/1.1\r\n\r\n", "")
+  method = each("POST", "FIND", "a1!#$%&'*+-.^_`|~")
+  expect_to_end_script("{each("", "\n", mark)}{method} / HTTP/1.1\r\n\r\n", "")
 }
 
 test "a line that's only like HTTP, or isn't the first request, is answered as any other" {
@@ -160,6 +162,8 @@ test "a line that's only like HTTP, or isn't the first request, is answered as a
     ("FIND / HTTP/1.1 ", "ERR arguments"),
     ("FIND a\tb HTTP/1.1", "ERR arguments"),
     ("FIND / HTTP/one", "ERR arguments"),
+    ("COACH sleeper 2640 HTTP/1.1 30000 10000", "OK t-1"),
+    ("ROUTE t-1 all HTTP/1.1", "ERR stale"),
     ("FIND: / HTTP/1.1", "ERR unknown"),
     ("TRAINS\nFIND / HTTP/1.1\nTRAINS", "OK 0\nERR arguments\nOK 0"),
   )

@@ -15,6 +15,9 @@ type Offset = Int where -100_000_000 <= it <= 100_000_000
 
 const byte_order_mark = "\u{feff}"
 
+// What HTTP allows in a method besides letters and digits (`tchar` in RFC 9110).
+const http_method_punctuation = "!#$%&'*+-.^_`|~"
+
 pub type Request = query(Query) | command(Command)
 
 pub type Query =
@@ -37,17 +40,22 @@ pub type Command =
   | set_condition(name: Name, part: Part, condition: Condition)
   | advance(Minutes)
 
-// Returns the part of a line that's to be parsed, or none if the line is blank.
-pub fn request_text(line: [u8]) -> [u8]? {
-  text = line.strip_prefix(byte_order_mark) else line
-  if text.all(byte => byte is ' ' | '\t') { none } else { text }
+// Removes one byte order mark, if the line begins with one.
+pub fn remove_mark(edit line: List<u8>) {
+  if line.starts_with(byte_order_mark) { line.remove_range(0, byte_order_mark.size) }
 }
 
-// Whether the line is one that begins an HTTP request, such as "GET / HTTP/1.1".
+pub fn is_blank(text: [u8]) -> Bool { text.all(byte => byte is ' ' | '\t') }
+
+// Whether the line is one that begins an HTTP request, such as "GET / HTTP/1.1". No well-formed
+// request of ours has that form.
+//
+// This has to agree with the listener's own test, which isn't public, or a blank line before a
+// script could change its replies. main.tests sends the same lines through both.
 pub fn is_http(line: [u8]) -> Bool {
   [method, target, version] = line.cut('\r').0.split(' ').list()[..] else return false
   number = version.strip_prefix("HTTP/") else return false
-  method.all(byte => byte.is_letter() or byte.is_digit() or "!#$%&'*+-.^_`|~".bytes.has(byte))
+  method.all(byte => byte.is_letter() or byte.is_digit() or http_method_punctuation.bytes.has(byte))
     and target.all(byte => byte > ' ')
     and number.all(byte => byte.is_digit() or byte == '.')
 }

@@ -20,6 +20,10 @@ pub const options: listener.Options = listener.Options {
   memory_per_connection: 512 << 10,  // This covers a listing of a full yard.
 }
 
+// Answers a caller's requests in order, until the connection ends in one of these ways:
+// - The first request is HTTP, which gets no reply.
+// - A line isn't a request, which gets "ERR unknown".
+// - A read or a send fails, and `send_goodbye` has the last word.
 pub fn handle_connection(edit connection: listener.Connection) {
   // Only main makes a yard, since a new one would give out the same ids again.
   claim never uses Yard.new
@@ -31,11 +35,17 @@ pub fn handle_connection(edit connection: listener.Connection) {
       and not is_blank(line)
   }
 
-  // No request is skipped. Each is run before the next is read, and nothing else takes any input.
+  // No request is run after a line that was lost, or that wasn't a request.
+  claim before respond(_) {
+    listener.Connection.read_line never failed and respond never failed Refusal.unknown
+  }
+
+  // No request is skipped, since each is run before the next is read.
   claim before listener.Connection.read_line(_, _) {
     after listener.Connection.read_line returned line { is_blank(line) or respond called }
   }
 
+  // Nothing else takes any input, so each line begins just where the one before it ended.
   claim before listener.Connection.read_line(now, _) {
     if listener.Connection.read_line never called {
       now.consumed == (old connection).consumed
@@ -49,27 +59,34 @@ pub fn handle_connection(edit connection: listener.Connection) {
     last listener.Connection.read_line returned line and not is_blank(line)
   }
 
-  // No request is run after a line that was lost, or that wasn't a request.
-  claim before respond(_) {
-    listener.Connection.read_line never failed and respond never failed Refusal.unknown
-  }
+  // The listener closes a connection that begins as HTTP, but a blank line or a mark hides that.
+  var request = read_request(edit connection)
+  if protocol.is_http(request) { return }
 
-  var is_first = true
   loop {
-    connection.mark_idle()  // A shutdown doesn't wait for a connection that is between requests.
-    line = connection.read_line(max_line_size)
-    request = protocol.request_text(line) else continue
-    reply = respond(request) catch refusal {
-      // A blank line or a mark hides an opening in HTTP from the listener, so it's closed here.
-      if is_first and protocol.is_http(request) { return }
+    // The request in hand is from the last line that was read, and nothing has been taken since.
+    invariant last listener.Connection.read_line(left, _) returned line
+      and connection.consumed == left.consumed
+      and not is_blank(line)
 
+    reply = respond(request) catch refusal {
       // The caller may be speaking another protocol, so its later lines mustn't run as commands.
       if refusal is :unknown { return connection.send("ERR unknown\n") }
       "ERR {refusal.name}"
     }
 
     connection.send("{reply}\n")
-    is_first = false
+    request = read_request(edit connection)
+  }
+}
+
+// Returns the next line that isn't blank, without its byte order mark.
+fn read_request(edit connection: listener.Connection) -> List<u8> {
+  loop {
+    connection.mark_idle()  // A shutdown doesn't wait for a connection that is between requests.
+    var line = connection.read_line(max_line_size)
+    protocol.remove_mark(edit line)
+    if not protocol.is_blank(line) { return line }
   }
 }
 
