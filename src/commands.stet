@@ -1,10 +1,10 @@
 // The requests that change the yard.
+import ./control_spec { failed_positions }
 import ./fault { Part }
 import ./formation { Formation }
 import ./protocol { Command }
 import ./protocol_spec { spells_control_reply }
 import ./refusal { Refusal }
-import ./train_spec { failed_positions }
 import ./yard { Yard }
 import ./yard_spec {
   fault_count, has_added, has_advanced, has_applied, has_changed_part, has_coupled, has_part,

@@ -1,6 +1,7 @@
 // A train's power line. Breaks divide it into sections, and each is fed on its own.
+import ./fault_spec { is_failed }
 import ./power { Load, Watts, total_of }
-import ./train_spec { is_failed, is_fed_by_sections, is_section, is_section_fed, is_shared_out }
+import ./power_spec { is_fed_by_sections, is_section, is_section_fed, is_shared_out }
 import ./vehicle { Vehicle }
 
 // The vehicles at the indexes `from..to`.

@@ -1,16 +1,18 @@
 // One train, and the rules for changing it. Other modules can't write its fields.
+import ./control_spec { failed_positions, has_obeyed, must_obey }
+import ./door_spec {
+  door_has_failed, is_all_locked, is_barred, lies_along, looks_onto, span, stands_locked,
+}
 import ./fault { Condition, Part }
+import ./fault_spec { has_equipment, has_set_condition, is_failed }
+import ./formation_spec { can_split, can_turn, is_coupling, is_reversal, is_split, is_turn }
 import ./platform { Platform, Side }
 import ./power { Load }
 import ./power_line
+import ./power_spec { is_fed_by_sections }
 import ./refusal { Refusal }
-import ./train_spec {
-  can_split, can_turn, door_has_failed, failed_positions, has_equipment, has_obeyed,
-  has_set_condition, has_waited, is_a_minute_later, is_all_locked, is_barred, is_coupling,
-  is_failed, is_fed_by_sections, is_later, is_reversal, is_split, is_turn, lies_along, looks_onto,
-  must_obey, span, stands_locked, wanted_by,
-}
-import ./vehicle { Centimeters, Coach, Destination, Kind, Name, OwnSide, Switch, Vehicle, own_side }
+import ./time_spec { has_waited, is_a_minute_later, is_later }
+import ./vehicle { Centimeters, Coach, Destination, Kind, Name, Switch, Vehicle, own_side }
 
 // A train's front is its leading end.
 pub type End = front | rear

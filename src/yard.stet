@@ -1,9 +1,10 @@
 // All of the trains, each under the id of its present formation.
+import ./control_spec { failed_positions }
 import ./fault { Condition, Part }
 import ./formation { Formation, Serial }
+import ./formation_spec { is_same_order }
 import ./refusal { Refusal }
 import ./train { Control, End, Train }
-import ./train_spec { failed_positions, is_same_order }
 import ./vehicle { Centimeters, Kind, Name }
 import ./yard_spec {
   fault_count, has_added, has_advanced, has_applied, has_changed_part, has_coupled, has_part,

@@ -1,12 +1,13 @@
 // The terms that the claims about the yard are written in: when each command has to be accepted,
 // and all that it then does. They call none of the code that they judge.
+import ./control_spec { has_obeyed, must_obey }
+import ./door_spec { stands_locked }
 import ./fault { Condition, Part }
+import ./fault_spec { has_equipment, has_set_condition }
 import ./formation { Formation }
+import ./formation_spec { can_split, can_turn, is_coupling, is_reversal, is_split, is_turn }
+import ./time_spec { has_waited, is_later }
 import ./train { Control, End }
-import ./train_spec {
-  can_split, can_turn, has_equipment, has_obeyed, has_set_condition, has_waited, is_coupling,
-  is_later, is_reversal, is_split, is_turn, must_obey, stands_locked,
-}
 import ./vehicle { Centimeters, Kind, Name, Vehicle }
 import ./yard { Yard }
 
