@@ -1,11 +1,11 @@
 // A train's power line. Breaks divide it into sections, and each is fed on its own.
 import ./fault_spec { is_failed }
-import ./power { Load, Watts, total_of }
-import ./power_spec { is_fed_by_sections, is_section, is_section_fed, is_shared_out }
+import ./power { Load, Section, Watts }
+import ./power_share
+import ./power_spec {
+  is_fed_by_sections, is_section, is_section_fed, is_shared_out, supply_of, total_of,
+}
 import ./vehicle { Vehicle }
-
-// The vehicles at the indexes `from..to`.
-pub data Section { from: Size, to: Size }
 
 // Returns each longest run of vehicles with sound lines, once, from the leading end.
 fn sections(vehicles: [Vehicle]) -> List<Section> {
@@ -39,7 +39,8 @@ fn sections(vehicles: [Vehicle]) -> List<Section> {
 }
 
 // Only the strongest working locomotive feeds a section.
-pub fn strongest_supply(vehicles: [Vehicle]) -> Watts {
+fn strongest_supply(vehicles: [Vehicle]) -> Watts {
+  claim result == supply_of(vehicles)
   claim result == 0
     or vehicles.any(each => each.kind == :locomotive(result) and not is_failed(each, :supply))
   claim every vehicle in vehicles {
@@ -86,7 +87,7 @@ pub fn feed(vehicles: [Vehicle]) -> List<Load> {
 }
 
 fn feed_section(vehicles: [Vehicle]) -> List<Load> {
-  claim is_shared_out(result, vehicles, strongest_supply(vehicles))
+  claim is_shared_out(result, vehicles, supply_of(vehicles))
 
-  power.share(strongest_supply(vehicles), vehicles.map(each => each.demand()))
+  power_share.share(strongest_supply(vehicles), vehicles.map(each => each.demand()))
 }

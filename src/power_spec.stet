@@ -1,7 +1,6 @@
 // Terms for claims: what each vehicle wants, and what its section has to give it.
 import ./fault_spec { is_failed }
-import ./power { Load, is_fair, total_of }
-import ./power_line { Section, strongest_supply }
+import ./power { Load, Section }
 import ./vehicle { Vehicle }
 
 // What a vehicle could use during the next minute.
@@ -14,6 +13,17 @@ pub spec fn wanted_by(vehicle: Vehicle) -> Load {
     charging: if is_failed(vehicle, :battery) { 0 } else { min(5_000, room) },
   }
 }
+
+// What the strongest of the locomotives with a sound supply gives, or 0 if there's none.
+pub spec fn supply_of(vehicles: [Vehicle]) -> Int {
+  vehicles.map(each => offered_by(each)).max() else 0
+}
+
+spec fn offered_by(vehicle: Vehicle) -> Int {
+  if vehicle.kind is :locomotive(watts) and not is_failed(vehicle, :supply) { watts } else { 0 }
+}
+
+// ## Sections
 
 // Whether those vehicles are a run with sound lines, which can't be made longer at either end.
 pub spec fn is_section(vehicles: [Vehicle], section: Section) -> Bool {
@@ -36,19 +46,13 @@ pub spec fn is_fed_by_sections(shares: [Load], vehicles: [Vehicle]) -> Bool {
     }
 }
 
-// The claims on `strongest_supply` fix what it returns.
 pub spec fn is_section_fed(shares: [Load], vehicles: [Vehicle], section: Section) -> Bool {
   if not (section.from <= section.to <= min(shares.size, vehicles.size)) { return false }
   members = vehicles[section.from..section.to]
-  is_shared_out(shares[section.from..section.to], members, strongest_supply(members))
+  is_shared_out(shares[section.from..section.to], members, supply_of(members))
 }
 
-spec fn is_wanted(share: Load, vehicle: Vehicle) -> Bool {
-  wanted = wanted_by(vehicle)
-  share.essentials <= wanted.essentials
-    and share.heating <= wanted.heating
-    and share.charging <= wanted.charging
-}
+// ## Sharing within a section
 
 // Whether one section's vehicles have their right shares of a supply.
 pub spec fn is_shared_out(shares: [Load], vehicles: [Vehicle], supply: Int) -> Bool {
@@ -65,6 +69,31 @@ pub spec fn is_shared_out(shares: [Load], vehicles: [Vehicle], supply: Int) -> B
     and every i in 0..vehicles.size { is_fair(shares[i], demands[i], demands, supply) }
     and puts_essentials_first(shares, vehicles)
     and heats_before_charging(shares, vehicles)
+}
+
+spec fn is_wanted(share: Load, vehicle: Vehicle) -> Bool {
+  wanted = wanted_by(vehicle)
+  share.essentials <= wanted.essentials
+    and share.heating <= wanted.heating
+    and share.charging <= wanted.charging
+}
+
+pub spec fn total_of(loads: [Load]) -> Int {
+  loads.sum(load => load.essentials + load.heating + load.charging)
+}
+
+// Whether a vehicle has the same fraction of each kind of load as every other has, rounded down.
+pub spec fn is_fair(got: Load, wanted: Load, demands: [Load], supply: Int) -> Bool {
+  essentials = demands.sum(load => load.essentials)
+  heating = demands.sum(load => load.heating)
+  charging = demands.sum(load => load.charging)
+  got.essentials == part_of(supply, wanted.essentials, essentials)
+    and got.heating == part_of(max(0, supply - essentials), wanted.heating, heating)
+    and got.charging == part_of(max(0, supply - essentials - heating), wanted.charging, charging)
+}
+
+pub spec fn part_of(available: Int, wanted: Int, total: Int) -> Int {
+  if total <= max(0, available) { wanted } else { wanted * available / total }
 }
 
 // No coach has to run on its battery while another is heated or charged.
