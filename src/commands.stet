@@ -1,15 +1,17 @@
 // The requests that change the yard.
+import ./commands_spec { is_stale }
 import ./control_spec { failed_positions }
 import ./fault { Part }
 import ./formation { Formation }
+import ./formation_spec
 import ./protocol { Command }
 import ./protocol_spec { spells_control_reply }
 import ./refusal { Refusal }
 import ./yard { Yard }
 import ./yard_spec {
-  fault_count, has_added, has_advanced, has_applied, has_changed_part, has_coupled, has_part,
-  has_replaced, has_reversed, has_split, has_turned, is_retired, must_add, must_apply, must_couple,
-  must_reverse, must_split, must_turn,
+  fault_count, has_added, has_advanced, has_coupled, has_obeyed, has_part, has_replaced,
+  has_reversed, has_set_condition, has_split, has_turned, is_retired, must_add, must_couple,
+  must_obey, must_reverse, must_split, must_turn,
 }
 
 // Returns the reply.
@@ -22,7 +24,7 @@ pub fn run(edit yard: Yard, command: Command) -> Text {
     :split(id, position) => must_split(old yard, id, position)
     :reverse(id) => must_reverse(old yard, id)
     :turn(id, position) => must_turn(old yard, id, position)
-    :control(id, control) => must_apply(old yard, id, control)
+    :control(id, control) => must_obey(old yard, id, control)
     :set_condition(name, part, _) => has_part(old yard, name, part)
     :advance(_) => true
   }
@@ -46,10 +48,10 @@ pub fn run(edit yard: Yard, command: Command) -> Text {
       :turn(id, position) => any made: Formation {
         result == "OK {made}" and has_turned(yard, old yard, id, position, made)
       }
-      :control(id, control) => has_applied(yard, old yard, id, control)
+      :control(id, control) => has_obeyed(yard, old yard, id, control)
         and spells_control_reply(result, failed_positions((old yard).trains[id], control))
       :set_condition(name, part, condition) =>
-        result == "OK" and has_changed_part(yard, old yard, name, part, condition)
+        result == "OK" and has_set_condition(yard, old yard, name, part, condition)
       :advance(minutes) => result == "OK" and has_advanced(yard, old yard, minutes)
     }
   }
@@ -71,7 +73,7 @@ pub fn run(edit yard: Yard, command: Command) -> Text {
           and its_part == part)
         or (command is :remove(id)
           and (old yard).trains.get(id) is some(train)
-          and train.appearances(name) > 0)
+          and formation_spec.appearances(train, name) > 0)
     }
   }
 
@@ -115,13 +117,4 @@ fn control_reply(failed: [Int]) -> Text {
 
   if failed.is_empty() { return "OK" }
   "OK failed={failed.map(position => "{position}").join(",")}"
-}
-
-spec fn is_stale(yard: Yard, command: Command) -> Bool {
-  match command {
-    :remove(id) | :split(id, _) | :reverse(id) | :turn(id, _) | :control(id, _) =>
-      not yard.trains.has(id)
-    :couple(id, _, other_id, _) => not yard.trains.has(id) or not yard.trains.has(other_id)
-    :add(_, _, _) | :set_condition(_, _, _) | :advance(_) => false
-  }
 }

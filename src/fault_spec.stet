@@ -22,8 +22,17 @@ spec fn is_fitted(vehicle: Vehicle, part: Part) -> Bool {
 }
 
 // Whether a train has a vehicle with that name and that part.
-pub spec fn has_equipment(train: Train, name: Text, part: Part) -> Bool {
+pub spec fn has_part(train: Train, name: Text, part: Part) -> Bool {
   any vehicle in train.vehicles { vehicle.name == name and is_fitted(vehicle, part) }
+}
+
+// How many of a train's vehicles have that name and that fault.
+pub spec fn fault_count(train: Train, name: Text, part: Part) -> Int {
+  train.vehicles.count(each => each.name == name and is_failed(each, part))
+}
+
+pub spec fn has_same_faults(a: Train, b: Train) -> Bool {
+  every name: Text, part: Part { fault_count(a, name, part) == fault_count(b, name, part) }
 }
 
 // Whether the named vehicle's part is in that condition. Nothing else has changed, except that a

@@ -4,6 +4,11 @@ import ./platform { Platform }
 import ./train { End, Train }
 import ./vehicle { Vehicle }
 
+// How many of a train's vehicles have a name.
+pub spec fn appearances(train: Train, name: Text) -> Int {
+  train.vehicles.count(each => each.name == name)
+}
+
 // Whether both lists have the same vehicles in the same positions, facing the same ways.
 pub spec fn is_same_order(a: [Vehicle], b: [Vehicle]) -> Bool {
   a.size == b.size
@@ -106,11 +111,11 @@ pub spec fn is_coupling(now: Train, own: Train, end: End, other: Train, other_en
     and is_joined(now.vehicles, own.vehicles, end, other.vehicles, other_end)
 }
 
-pub spec fn can_split(train: Train, position: Int) -> Bool {
+pub spec fn must_split(train: Train, position: Int) -> Bool {
   stands_locked(train) and 1 <= position < train.vehicles.size
 }
 
-pub spec fn can_turn(train: Train, position: Int) -> Bool {
+pub spec fn must_turn(train: Train, position: Int) -> Bool {
   train.speed == 0
     and 1 <= position <= train.vehicles.size
     and train.vehicles[position - 1].released is none

@@ -1,5 +1,6 @@
 // The requests that only read the yard.
 import ./fault { Part }
+import ./formation_spec
 import ./protocol { Query }
 import ./refusal { Refusal }
 import ./train { Train }
@@ -10,7 +11,8 @@ import ./yard { Yard }
 pub fn run(yard: Yard, query: Query) -> Text {
   claim match query {
     :trains => succeeds
-    :find(name) => succeeds == any _, train in yard.trains { train.appearances(name) > 0 }
+    :find(name) => succeeds
+      == any _, train in yard.trains { formation_spec.appearances(train, name) > 0 }
     :train(id) | :doors(id) | :destinations(id) | :power(id) | :faults(id) => {
       is_current = yard.trains.has(id)
       if is_current { succeeds } else { fails Refusal.stale }

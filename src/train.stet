@@ -1,11 +1,14 @@
 // One train, and the rules for changing it. Other modules can't write its fields.
 import ./control_spec { failed_positions, has_obeyed, must_obey }
+import ./destination_spec { is_bound_for }
 import ./door_spec {
   door_has_failed, is_all_locked, is_barred, lies_along, looks_onto, span, stands_locked,
 }
 import ./fault { Condition, Part }
-import ./fault_spec { has_equipment, has_set_condition, is_failed }
-import ./formation_spec { can_split, can_turn, is_coupling, is_reversal, is_split, is_turn }
+import ./fault_spec { fault_count, has_part, has_same_faults, has_set_condition }
+import ./formation_spec {
+  appearances, is_coupling, is_reversal, is_split, is_turn, must_split, must_turn,
+}
 import ./platform { Platform, Side }
 import ./power { Load }
 import ./power_line
@@ -54,11 +57,6 @@ fn length_of(vehicles: [Vehicle]) -> Int { vehicles.sum(each => each.length) }
 pub fn Train.length(self) -> Int { length_of(@vehicles) }
 
 pub fn Train.has(self, name: Name) -> Bool { @vehicles.any(each => each.name == name) }
-
-// How many of the train's vehicles have a name.
-pub spec fn Train.appearances(self, name: Text) -> Int {
-  @vehicles.count(each => each.name == name)
-}
 
 // ## Controls
 
@@ -222,28 +220,19 @@ fn Train.lock(edit self, target: Target) {
 
 // ## Faults
 
-// How many of the train's vehicles have that name and that fault.
-pub spec fn Train.fault_count(self, name: Text, part: Part) -> Int {
-  @vehicles.count(each => each.name == name and is_failed(each, part))
-}
-
-spec fn has_same_faults(a: Train, b: Train) -> Bool {
-  every name: Text, part: Part { a.fault_count(name, part) == b.fault_count(name, part) }
-}
-
 // Fails or repairs a part of the vehicle with that name.
 pub fn Train.set_condition(edit self, name: Name, part: Part, condition: Condition) {
-  proved require @appearances(name) == 1
-  claim succeeds == has_equipment(old self, name, part)
+  proved require appearances(self, name) == 1
+  claim succeeds == has_part(old self, name, part)
   claim if succeeds {
     has_set_condition(self, old self, name, part, condition)
   } else {
     fails Refusal.no_such_part and self == old self
   }
 
-  claim every other: Text { @appearances(other) == (old self).appearances(other) }
+  claim every other: Text { appearances(self, other) == appearances(old self, other) }
   claim every any_name: Text, any_part: Part {
-    gained = @fault_count(any_name, any_part) - (old self).fault_count(any_name, any_part)
+    gained = fault_count(self, any_name, any_part) - fault_count(old self, any_name, any_part)
     gained == 0
       or (any_name == name and any_part == part and (gained > 0) == (condition is :failed))
   }
@@ -255,15 +244,11 @@ pub fn Train.set_condition(edit self, name: Name, part: Part, condition: Conditi
 
 // ## Destinations
 
-spec fn Train.is_bound_for(self, index: Int, place: Destination) -> Bool {
-  @vehicles.get(index)?.kind is some(:coach(coach)) and coach.destination == place
-}
-
 // Returns the indexes of the coaches that are bound for each destination, from the leading end.
 pub fn Train.destinations(self) -> Map<Destination, List<Int>> {
   claim every place: Destination {
     (result.get(place) else [])
-      == range_list(0, @vehicles.size).filter(i => @is_bound_for(i, place))
+      == range_list(0, @vehicles.size).filter(i => is_bound_for(self, i, place))
   }
 
   claim every _, indexes in result { not indexes.is_empty() }
@@ -292,7 +277,7 @@ pub fn Train.advance(edit self, minutes: Int) {
   claim has_waited(self, old self)
   claim is_later(self, old self, minutes)
   claim has_same_faults(self, old self)
-  claim every name: Text { @appearances(name) == (old self).appearances(name) }
+  claim every name: Text { appearances(self, name) == appearances(old self, name) }
 
   for minute in 0..minutes {
     invariant has_waited(self, old self) and is_later(self, old self, minute)
@@ -319,7 +304,7 @@ pub fn Train.reversed(self) -> Train {
   claim if succeeds { is_reversal(result, self) }
   claim if succeeds { has_same_faults(result, self) }
   claim if succeeds {
-    every name: Text { result.appearances(name) == @appearances(name) }
+    every name: Text { appearances(result, name) == appearances(self, name) }
   }
 
   @check_standing()
@@ -336,11 +321,11 @@ pub fn Train.reversed(self) -> Train {
 
 // Returns the same train with the vehicle at a position facing the other way.
 pub fn Train.with_turned(self, position: Int) -> Train {
-  claim succeeds == can_turn(self, position)
+  claim succeeds == must_turn(self, position)
   claim if succeeds { is_turn(result, self, position) }
   claim if succeeds { has_same_faults(result, self) }
   claim if succeeds {
-    every name: Text { result.appearances(name) == @appearances(name) }
+    every name: Text { appearances(result, name) == appearances(self, name) }
   }
 
   @check_standing()
@@ -363,13 +348,14 @@ pub fn Train.coupled(self, end: End, other: Train, other_end: End) -> Train {
   claim if succeeds { is_coupling(result, self, end, other, other_end) }
   claim if succeeds {
     every name: Text {
-      result.appearances(name) == @appearances(name) + other.appearances(name)
+      appearances(result, name) == appearances(self, name) + appearances(other, name)
     }
   }
 
   claim if succeeds {
     every name: Text, part: Part {
-      result.fault_count(name, part) == @fault_count(name, part) + other.fault_count(name, part)
+      fault_count(result, name, part)
+        == fault_count(self, name, part) + fault_count(other, name, part)
     }
   }
 
@@ -388,12 +374,12 @@ pub fn Train.coupled(self, end: End, other: Train, other_end: End) -> Train {
 
 // Returns the front and rear portions that are left by uncoupling behind a position.
 pub fn Train.split(self, position: Int) -> (Train, Train) {
-  claim succeeds == can_split(self, position)
+  claim succeeds == must_split(self, position)
   claim if succeeds { is_split(result.0, result.1, self, position) }
   claim if succeeds {
     every name: Text, part: Part {
-      result.0.fault_count(name, part) + result.1.fault_count(name, part)
-        == @fault_count(name, part)
+      fault_count(result.0, name, part) + fault_count(result.1, name, part)
+        == fault_count(self, name, part)
     }
   }
 

@@ -1,15 +1,16 @@
 // All of the trains, each under the id of its present formation.
 import ./control_spec { failed_positions }
 import ./fault { Condition, Part }
+import ./fault_spec
 import ./formation { Formation, Serial }
 import ./formation_spec { is_same_order }
 import ./refusal { Refusal }
 import ./train { Control, End, Train }
 import ./vehicle { Centimeters, Kind, Name }
 import ./yard_spec {
-  fault_count, has_added, has_advanced, has_applied, has_changed_part, has_coupled, has_part,
-  has_replaced, has_reversed, has_split, has_turned, must_add, must_apply, must_couple,
-  must_reverse, must_split, must_turn,
+  appearances, fault_count, has_added, has_advanced, has_coupled, has_obeyed, has_part,
+  has_replaced, has_reversed, has_set_condition, has_split, has_turned, must_add, must_couple,
+  must_obey, must_reverse, must_split, must_turn,
 }
 
 // Every change works on a copy of the yard, and this quota keeps that quick.
@@ -42,10 +43,6 @@ pub type Yard {
       fault_count(self, name, part) == fault_count(old self, name, part)
     }
   }
-
-spec fn appearances(trains: Map<Formation, Train>, name: Text) -> Int {
-  trains.values().sum(train => train.appearances(name))
-}
 
 pub fn Yard.new(run: Name) -> Yard { Yard { run } }
 
@@ -98,8 +95,8 @@ pub fn Yard.remove(edit self, id: Formation) -> Train {
 // Returns the positions of the coaches that a failed door kept from obeying.
 pub fn Yard.apply(edit self, id: Formation, control: Control) -> List<Int> {
   claim if not (old @trains).has(id) { fails Refusal.stale }
-  claim succeeds == must_apply(old self, id, control)
-  claim if succeeds { has_applied(self, old self, id, control) }
+  claim succeeds == must_obey(old self, id, control)
+  claim if succeeds { has_obeyed(self, old self, id, control) }
   claim if succeeds { result == failed_positions((old @trains)[id], control) }
 
   edit train = @trains.get(id) else fail Refusal.stale
@@ -109,7 +106,7 @@ pub fn Yard.apply(edit self, id: Formation, control: Control) -> List<Int> {
 // Fails or repairs a vehicle's part, in whichever train it is.
 pub fn Yard.set_condition(edit self, name: Name, part: Part, condition: Condition) {
   claim succeeds == has_part(old self, name, part)
-  claim if succeeds { has_changed_part(self, old self, name, part, condition) }
+  claim if succeeds { has_set_condition(self, old self, name, part, condition) }
   claim if appearances(old @trains, name) == 0 {
     fails Refusal.no_such_vehicle
   } else {
@@ -169,12 +166,13 @@ pub fn Yard.couple(
 
   // Each vehicle that was taken out is in the new train. Saying so shortens the prover's search.
   prove every name: Text {
-    appearances(@trains, name) + whole.appearances(name) == appearances(old @trains, name)
+    appearances(@trains, name) + formation_spec.appearances(whole, name)
+      == appearances(old @trains, name)
   }
 
   // The same goes for each fault.
   prove every name: Text, part: Part {
-    fault_count(self, name, part) + whole.fault_count(name, part)
+    fault_count(self, name, part) + fault_spec.fault_count(whole, name, part)
       == fault_count(old self, name, part)
   }
 
@@ -214,7 +212,9 @@ pub fn Yard.turn(edit self, id: Formation, position: Int) -> Formation {
 
 // Puts a train in the yard, under an id that has never been used.
 fn Yard.register(edit self, take train: Train) -> Formation {
-  proved require every name: Text { appearances(@trains, name) + train.appearances(name) <= 1 }
+  proved require every name: Text {
+    appearances(@trains, name) + formation_spec.appearances(train, name) <= 1
+  }
 
   @last_serial += 1
   id = Formation { run: @run, serial: @last_serial }

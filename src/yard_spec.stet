@@ -1,15 +1,21 @@
-// The terms that the claims about the yard are written in: when each command has to be accepted,
-// and all that it then does. They call none of the code that they judge.
-import ./control_spec { has_obeyed, must_obey }
+// Terms for claims: when the yard has to accept each command, and all that it then does. The rules
+// for one train are in the other _spec files, and a term that only applies one of those to the yard
+// has the same name.
+import ./control_spec
 import ./door_spec { stands_locked }
 import ./fault { Condition, Part }
-import ./fault_spec { has_equipment, has_set_condition }
+import ./fault_spec
 import ./formation { Formation }
-import ./formation_spec { can_split, can_turn, is_coupling, is_reversal, is_split, is_turn }
+import ./formation_spec { is_coupling, is_reversal, is_split, is_turn }
 import ./time_spec { has_waited, is_later }
-import ./train { Control, End }
+import ./train { Control, End, Train }
 import ./vehicle { Centimeters, Kind, Name, Vehicle }
 import ./yard { Yard }
+
+// How many of the yard's vehicles have a name.
+pub spec fn appearances(trains: Map<Formation, Train>, name: Text) -> Int {
+  trains.values().sum(train => formation_spec.appearances(train, name))
+}
 
 // Whether just those ids were retired, just those were given out, and no other train has changed.
 pub spec fn has_replaced(now: Yard, was: Yard, retired: [Formation], made: [Formation]) -> Bool {
@@ -50,14 +56,14 @@ pub spec fn has_added(
 
 // ## SPEED, PLATFORM, RELEASE, LOCK, ROUTE and HEAT
 
-pub spec fn must_apply(yard: Yard, id: Formation, control: Control) -> Bool {
-  yard.trains.get(id) is some(train) and must_obey(train, control)
+pub spec fn must_obey(yard: Yard, id: Formation, control: Control) -> Bool {
+  yard.trains.get(id) is some(train) and control_spec.must_obey(train, control)
 }
 
-pub spec fn has_applied(now: Yard, was: Yard, id: Formation, control: Control) -> Bool {
+pub spec fn has_obeyed(now: Yard, was: Yard, id: Formation, control: Control) -> Bool {
   train = now.trains.get(id) else return false
   old_train = was.trains.get(id) else return false
-  has_obeyed(train, old_train, control) and every other: Formation {
+  control_spec.has_obeyed(train, old_train, control) and every other: Formation {
     other == id or now.trains.get(other) == was.trains.get(other)
   }
 }
@@ -65,16 +71,16 @@ pub spec fn has_applied(now: Yard, was: Yard, id: Formation, control: Control) -
 // ## FAULT and REPAIR
 
 pub spec fn has_part(yard: Yard, name: Name, part: Part) -> Bool {
-  any _, train in yard.trains { has_equipment(train, name, part) }
+  any _, train in yard.trains { fault_spec.has_part(train, name, part) }
 }
 
 // This is 1 if the vehicle with that name has that fault, and otherwise 0, since names are unique.
 pub spec fn fault_count(yard: Yard, name: Text, part: Part) -> Int {
-  yard.trains.values().sum(train => train.fault_count(name, part))
+  yard.trains.values().sum(train => fault_spec.fault_count(train, name, part))
 }
 
 // Every train keeps its id, and one without that vehicle is as it was.
-pub spec fn has_changed_part(
+pub spec fn has_set_condition(
   now: Yard,
   was: Yard,
   name: Name,
@@ -84,7 +90,7 @@ pub spec fn has_changed_part(
   every id: Formation {
     if was.trains.get(id) is some(old_train) {
       now.trains.get(id) is some(train)
-        and has_set_condition(train, old_train, name, part, condition)
+        and fault_spec.has_set_condition(train, old_train, name, part, condition)
     } else {
       not now.trains.has(id)
     }
@@ -131,7 +137,7 @@ pub spec fn has_coupled(
 // ## SPLIT
 
 pub spec fn must_split(yard: Yard, id: Formation, position: Int) -> Bool {
-  yard.trains.get(id) is some(train) and can_split(train, position)
+  yard.trains.get(id) is some(train) and formation_spec.must_split(train, position)
 }
 
 pub spec fn has_split(
@@ -162,7 +168,7 @@ pub spec fn has_reversed(now: Yard, was: Yard, id: Formation, made: Formation) -
 // ## TURN
 
 pub spec fn must_turn(yard: Yard, id: Formation, position: Int) -> Bool {
-  yard.trains.get(id) is some(train) and can_turn(train, position)
+  yard.trains.get(id) is some(train) and formation_spec.must_turn(train, position)
 }
 
 pub spec fn has_turned(
