@@ -27,7 +27,6 @@ fn Battery.room(self) -> Int { @capacity * minutes_per_hour - @charge }
 pub fn Battery.demand(self) -> Watts { min(charger_watts, @room()) }
 
 pub fn Battery.charge_for_a_minute(edit self, watts: Watts) {
-  require watts <= @demand()
   proved require watts <= @demand()
 
   @charge += watts

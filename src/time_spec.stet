@@ -6,14 +6,14 @@ import ./train { Train }
 import ./vehicle { Coach, Vehicle }
 
 // Whether nothing about a train has changed but the charge in its batteries.
-pub spec fn has_waited(now: Train, was: Train) -> Bool {
+spec fn has_waited(now: Train, was: Train) -> Bool {
   now.speed == was.speed
     and now.platform == was.platform
     and now.vehicles.size == was.vehicles.size
     and every i in 0..now.vehicles.size { is_same_but_for_charge(now.vehicles[i], was.vehicles[i]) }
 }
 
-// Whether `now` is what that many minutes make of `was`.
+// Whether `now` is what that many minutes make of `was`. None of them changes anything but charge.
 pub spec fn is_later(now: Train, was: Train, minutes: Int) -> Bool {
   if minutes <= 0 { return now == was }
   any earlier: Train {

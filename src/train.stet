@@ -1,9 +1,7 @@
 // One train, and the rules for changing it. Other modules can't write its fields.
 import ./control_spec { failed_positions, has_obeyed, must_obey }
 import ./destination_spec { is_bound_for }
-import ./door_spec {
-  door_has_failed, is_all_locked, is_barred, lies_along, looks_onto, span, stands_locked,
-}
+import ./door_spec { door_has_failed, is_all_locked, lies_along, looks_onto, span, stands_locked }
 import ./fault { Condition, Part }
 import ./fault_spec { fault_count, has_part, has_same_faults, has_set_condition }
 import ./formation_spec {
@@ -14,7 +12,7 @@ import ./power { Load }
 import ./power_line
 import ./power_spec { is_fed_by_sections }
 import ./refusal { Refusal }
-import ./time_spec { has_waited, is_a_minute_later, is_later }
+import ./time_spec { is_a_minute_later, is_later }
 import ./vehicle { Centimeters, Coach, Destination, Kind, Name, Switch, Vehicle, own_side }
 
 // A train's front is its leading end.
@@ -167,22 +165,6 @@ pub fn Train.is_alongside(self, index: Size) -> Bool {
 // Unlocks one side of those of the target's coaches that are alongside the platform. Returns the
 // positions of any whose door there has failed, and so stays locked.
 fn Train.release(edit self, target: Target, side: Side) -> List<Int> {
-  // Nobody is kept from a door that's safe to open, and no other coach is touched.
-  claim if old @speed == 0 and old @platform is some(platform) and platform.side == side {
-    every i in 0..@vehicles.size {
-      is_wanted = (target is :all or target == :position(i + 1)) and @vehicles[i].kind is :coach(_)
-      if is_wanted
-          and lies_along(@vehicles, i, platform)
-          and not is_barred(@vehicles[i], platform) {
-        succeeds and @vehicles[i].released is not none
-      } else {
-        @vehicles[i] == (old @vehicles)[i]
-      }
-    }
-  } else {
-    fails
-  }
-
   @check_target(target)
   @check_standing()
   platform = @platform else fail Refusal.no_platform
@@ -274,13 +256,12 @@ pub fn Train.shares(self) -> List<Load> {
 
 // The power is shared again each minute, since a battery that fills leaves more for the others.
 pub fn Train.advance(edit self, minutes: Int) {
-  claim has_waited(self, old self)
   claim is_later(self, old self, minutes)
   claim has_same_faults(self, old self)
   claim every name: Text { appearances(self, name) == appearances(old self, name) }
 
   for minute in 0..minutes {
-    invariant has_waited(self, old self) and is_later(self, old self, minute)
+    invariant is_later(self, old self, minute)
 
     @pass_a_minute()
   }

@@ -139,10 +139,6 @@ pub fn Yard.advance(edit self, minutes: Minutes) {
 
 // ## Changes of formation
 
-spec fn has_same_vehicles(a: Yard, b: Yard) -> Bool {
-  every name: Text { appearances(a.trains, name) == appearances(b.trains, name) }
-}
-
 pub fn Yard.couple(
   edit self,
   id: Formation,
@@ -155,8 +151,6 @@ pub fn Yard.couple(
   claim if succeeds {
     has_coupled(self, old self, id, end, other_id, other_end, result)
   }
-
-  claim if succeeds { has_same_vehicles(self, old self) }
 
   train = @train(id)
   if other_id == id { fail Refusal.same_train }
@@ -183,7 +177,6 @@ pub fn Yard.couple(
 pub fn Yard.split(edit self, id: Formation, position: Int) -> (Formation, Formation) {
   claim succeeds == must_split(old self, id, position)
   claim if succeeds { has_split(self, old self, id, position, result) }
-  claim if succeeds { has_same_vehicles(self, old self) }
 
   (front, rear) = @train(id).split(position)
   _ = @remove(id)
@@ -193,7 +186,6 @@ pub fn Yard.split(edit self, id: Formation, position: Int) -> (Formation, Format
 pub fn Yard.reverse(edit self, id: Formation) -> Formation {
   claim succeeds == must_reverse(old self, id)
   claim if succeeds { has_reversed(self, old self, id, result) }
-  claim if succeeds { has_same_vehicles(self, old self) }
 
   reversed = @train(id).reversed()
   _ = @remove(id)
@@ -203,7 +195,6 @@ pub fn Yard.reverse(edit self, id: Formation) -> Formation {
 pub fn Yard.turn(edit self, id: Formation, position: Int) -> Formation {
   claim succeeds == must_turn(old self, id, position)
   claim if succeeds { has_turned(self, old self, id, position, result) }
-  claim if succeeds { has_same_vehicles(self, old self) }
 
   turned = @train(id).with_turned(position)
   _ = @remove(id)

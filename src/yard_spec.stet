@@ -7,7 +7,7 @@ import ./fault { Condition, Part }
 import ./fault_spec
 import ./formation { Formation }
 import ./formation_spec { is_coupling, is_reversal, is_split, is_turn }
-import ./time_spec { has_waited, is_later }
+import ./time_spec { is_later }
 import ./train { Control, End, Train }
 import ./vehicle { Centimeters, Kind, Name, Vehicle }
 import ./yard { Yard }
@@ -102,9 +102,7 @@ pub spec fn has_set_condition(
 pub spec fn has_advanced(now: Yard, was: Yard, minutes: Int) -> Bool {
   every id: Formation {
     if was.trains.get(id) is some(old_train) {
-      now.trains.get(id) is some(train)
-        and has_waited(train, old_train)
-        and is_later(train, old_train, minutes)
+      now.trains.get(id) is some(train) and is_later(train, old_train, minutes)
     } else {
       not now.trains.has(id)
     }
