@@ -1,4 +1,8 @@
 // One train, and the rules for changing it. Other modules can't write its fields.
+//
+// The claims that count names or faults (`appearances`, `fault_count` and `has_same_faults`) follow
+// from the wider claim beside each. They stay for the yard's proofs, which add those counts up over
+// all of the trains, and fail or search for longer without them.
 import ./control_spec { failed_positions, has_obeyed, must_obey }
 import ./destination_spec { is_bound_for }
 import ./door_spec { door_has_failed, is_all_locked, lies_along, looks_onto, span, stands_locked }
