@@ -10,8 +10,17 @@ import ./yard { Yard }
 
 with SharedYard = shared_state.new(Yard("demo"))
 
-// Makes demo-5, and plays a conversation. A request is marked ">", and gets "OK" unless a reply
-// follows it.
+const readme: Str = embed "../README.md"
+
+// Checks a conversation. A request is marked ">", and gets "OK" unless a reply follows it.
+fn converse(conversation: Str) {
+  for exchange in conversation.trim_prefix(">").split('>') {
+    (request, reply) = exchange.trim().cut('\n')
+    expect (request, ask(request)) == (request, reply else "OK")
+  }
+}
+
+// Makes demo-5, and then checks a conversation.
 fn play(conversation: Str) {
   set_up([
     "LOCO taurus 1928 44000",
@@ -20,10 +29,14 @@ fn play(conversation: Str) {
     "COUPLE demo-1 rear demo-2 front",
     "COUPLE demo-4 rear demo-3 rear",
   ])
-  for exchange in conversation.trim_prefix(">").split('>') {
-    (request, reply) = exchange.trim().cut('\n')
-    expect (request, ask(request)) == (request, reply else "OK")
-  }
+  converse(conversation)
+}
+
+// The night makes demo-5 itself.
+test "README.md's night runs as shown" {
+  rest = readme.cut_text("## A night's run").1 else panic("the section is missing")
+  lines = rest.cut_text("\n## ").0.lines()
+  converse(lines.filter_map(line => line.strip_prefix("    ")).join("\n"))
 }
 
 // ## Requests
